@@ -1,0 +1,41 @@
+const sample = `
+  {"width_mm": 600, "height_mm": 400, "inside_c": 20, "outside_c": -5.5,
+  "layers": [{"material": "fiberglass", "thickness_mm": 90}],
+  "features": [
+    {"kind": "stud", "name": "Stud", "layer": 1, "left_mm": 100},
+    {"kind": "gap", "name": "Gap", "layer": 1, "left_mm": 200, "width_mm": 50},
+    {"kind": "pipe", "name": "Pipe", "route_mm": [[9, 0], [9, 400]], "depth_mm": 20, "water_c": 60},
+    {"kind": "cable", "name": "Cable", "route_mm": [[0, 7], [600, 7]], "depth_mm": 50, "amps": 16}
+  ],
+  "camera": {"noise_c": 0.08}}
+  `
+
+fn complaint(good: Str, bad: Str) -> Text {
+  _ = parse(sample.replace(good, bad)) catch e { return "{e}" }
+  "accepted"
+}
+
+test "reads a description, and fills in what's left out" {
+  wall = parse(sample)
+  expect wall.outside_c == -5.5
+  expect wall.features.map(feature => "{feature.name()}") == ["Stud", "Gap", "Pipe", "Cable"]
+  expect wall.features[0] == :stud(Stud { name: "Stud", layer: 1, left_mm: 100, width_mm: 38 })
+  expect wall.camera == Camera { side: :inside, pixels: 320, noise_c: 0.08, blur_mm: 10, seed: 1 }
+}
+
+test "says which value is wrong" {
+  expect complaint("-5.5", "-300") == `"outside_c": must be -273.15 to 1000`
+  expect complaint("-5.5", `"NaN"`) == `"outside_c": must be -273.15 to 1000`
+  expect complaint("90", "0") == `"layers[0].thickness_mm": must be 1 to 100000`
+  expect complaint("0.08", "-1") == `"camera.noise_c": must be 0 to 100`
+  expect complaint("noise_c", "noise").contains("noise")
+  expect complaint("Stud", each(" ", `a\nb`))
+    == `"features[0].name": must be one line, and not blank`
+}
+
+test "a route has to go somewhere, level or plumb" {
+  expect complaint(
+    "[[9, 0], [9, 400]]",
+    each("[]", "[[9, 0]]", "[[9, 0], [9, 0]]", "[[9, 0], [8, 1]]"),
+  ).starts_with(`"features[2].route_mm": needs two or more points`)
+}

@@ -4,6 +4,7 @@
 // the inside face.
 import json { Json }
 import unicode
+import ./geometry { Span }
 import ./materials { Framing, Material }
 
 const max_mm = 100_000
@@ -112,6 +113,18 @@ pub data Camera {
 
 pub Description is Json
 pub Feature is Json { tag = :member("kind") }
+
+pub fn Description.thickness_mm(self) -> Int { @layers.sum(layer => layer.thickness_mm) }
+
+pub fn Description.layer_depths(self) -> List<Span> {
+  var depths = List<Span>(), start = 0
+  for layer in @layers {
+    depths.push(Span { start, end: start + layer.thickness_mm })
+    start += layer.thickness_mm
+  }
+
+  depths
+}
 
 pub fn Feature.name(self) -> Str {
   match self {

@@ -1,0 +1,58 @@
+// Shapes in whole millimeters, so that whether two of them meet is never a matter of rounding.
+
+// A span includes its start and not its end, so two that only touch have nothing in common.
+pub data Span { start: Size, end: Size } where start < end
+
+pub fn Span.length(self) -> Int { @end - @start }
+pub fn Span.middle(self) -> F64 { F64(@start + @end) / 2.0 }
+pub fn Span.has(self, at: Int) -> Bool { @start <= at < @end }
+
+// Returns the first position that's in both spans.
+fn Span.first_shared(self, other: Span) -> Int? {
+  first = max(@start, other.start)
+  if first < min(@end, other.end) { first } else { none }
+}
+
+// One cubic millimeter of the wall.
+pub data Spot { x: Int, y: Int, depth: Int }
+
+pub data Block { x: Span, y: Span, depth: Span }
+
+pub fn Block.has(self, spot: Spot) -> Bool {
+  @x.has(spot.x) and @y.has(spot.y) and @depth.has(spot.depth)
+}
+
+fn Block.shared_spot(self, other: Block) -> Spot? {
+  claim if result is some(spot) { @has(spot) and other.has(spot) }
+  claim if result is none {
+    every spot: Spot { not (@has(spot) and other.has(spot)) }
+  }
+
+  Spot {
+    x: try @x.first_shared(other.x),
+    y: try @y.first_shared(other.y),
+    depth: try @depth.first_shared(other.depth),
+  }
+}
+
+// A shape's blocks may overlap, as they do where a pipe turns a corner.
+pub data Shape { blocks: List<Block> }
+
+pub fn Shape.has(self, spot: Spot) -> Bool { @blocks.any(block => block.has(spot)) }
+
+pub fn Shape.shared_spot(self, other: Shape) -> Spot? {
+  claim if result is some(spot) { @has(spot) and other.has(spot) }
+  claim if result is none {
+    every spot: Spot { not (@has(spot) and other.has(spot)) }
+  }
+
+  for mine in @blocks {
+    for theirs in other.blocks {
+      if mine.shared_spot(theirs) is some(spot) { return spot }
+    }
+  }
+
+  none
+}
+
+pub fn meters(mm: Int) -> F64 { F64(mm) / 1000.0 }

@@ -1,0 +1,63 @@
+// Small walls and features that several modules' tests share.
+import ./description { Cable, Description, Feature, Gap, Layer, Pipe, Point, Stud }
+
+// A 200 mm square of a framed wall in winter. Its insulation is from 12 to 72 mm deep.
+pub fn winter_wall(features: [Feature]) -> Description {
+  Description {
+    width_mm: 200,
+    height_mm: 200,
+    cell_mm: 25,
+    inside_c: 20.0,
+    outside_c: -5.0,
+    layers: [
+      Layer { material: :drywall, thickness_mm: 12 },
+      Layer { material: :fiberglass, thickness_mm: 60 },
+      Layer { material: :plywood, thickness_mm: 13 },
+    ],
+    features: copy features,
+    camera: description.Camera { pixels: 20 },
+  }
+}
+
+pub fn stud(name: Str, left_mm: Int) -> Feature { :stud(Stud { name, layer: 2, left_mm }) }
+
+pub fn gap(name: Str, left_mm: Int, width_mm: Int) -> Feature {
+  :gap(Gap { name, layer: 2, left_mm, width_mm })
+}
+
+// A 15 mm pipe from the floor to the ceiling.
+pub fn pipe(name: Str, x: Int, depth_mm: Int) -> Feature {
+  :pipe(Pipe { name, route_mm: [(x, 0), (x, 200)], depth_mm, water_c: 60.0 })
+}
+
+// A 10 mm cable from one side to the other.
+pub fn cable(name: Str, y: Int, depth_mm: Int, amps: F64 = 16.0) -> Feature {
+  :cable(Cable { name, route_mm: [(0, y), (200, y)], depth_mm, amps })
+}
+
+// A feature to generate. There are few places for it, so that features often meet.
+pub data Sketch { kind: Kind, x: Step, y: Step, depth: Step }
+pub type Kind = pipe | cable | stud | gap
+pub type Step = Int where 0 <= it <= 4
+
+pub fn sketched_wall(sketches: [Sketch]) -> Description {
+  var features = List<Feature>()
+  for i, sketch in sketches {
+    (name, x, y, depth_mm) = ("<part {i}>", 35 * sketch.x, 35 * sketch.y, 12 * sketch.depth)
+    route_mm: List<Point> = [(x, 200), (x, y), (x + 60, y)]
+    features.push(match sketch.kind {
+      :pipe => :pipe(Pipe { name, route_mm, depth_mm, water_c: 10.0 + 15.0 * F64(sketch.y) })
+      :cable => :cable(Cable { name, route_mm, depth_mm, amps: 5.0 * F64(sketch.y) })
+      :stud => :stud(Stud {
+        name,
+        layer: 2,
+        left_mm: x,
+        bottom_mm: y,
+        material: if sketch.depth == 4 { :steel } else { :wood },
+      })
+      :gap => :gap(Gap { name, layer: 2, left_mm: x, width_mm: 60, bottom_mm: y, height_mm: 60 })
+    })
+  }
+
+  winter_wall(features)
+}

@@ -1,0 +1,156 @@
+// Puts each feature in its place, and refuses a wall that couldn't be built.
+import unicode
+import ./description { Description, Feature, Length, Point, Position }
+import ./geometry { Block, Shape, Span, Spot }
+
+pub type Refusal =
+  | clash(pipe: Text, cable: Text, spot: Spot)
+  | repeated_name(Text)
+  | sticks_out(Text)
+  | no_such_layer(name: Text, layer: Int)
+  | not_insulation(name: Text, layer: Int)
+
+pub fn Refusal.message(self) -> Text {
+  match self {
+    :clash(pipe, cable, spot) => "pipe \"{pipe}\" and cable \"{cable}\" claim the same cell, "
+      + "at x {spot.x}, y {spot.y}, depth {spot.depth} mm"
+    :repeated_name(name) => "two features are named \"{name}\""
+    :sticks_out(name) => "\"{name}\" sticks out of the wall"
+    :no_such_layer(name, layer) => "\"{name}\" is in layer {layer}, which the wall doesn't have"
+    :not_insulation(name, layer) => "gap \"{name}\" is in layer {layer}, which isn't insulation"
+  }
+}
+
+// A feature, and the space that it takes up.
+pub data Placed { feature: Feature, shape: Shape }
+
+// Only a Wall can be solved or drawn, and only `Wall.new` makes one.
+pub type Wall { pub readonly description: Description, pub readonly hidden: List<Placed> }
+  // Nothing that the instructor described is dropped or doubled.
+  claim @hidden.size == @description.features.size
+  claim every i, placed in @hidden { identical(placed.feature, @description.features[i]) }
+  claim keeps_pipes_from_cables(@hidden)
+
+// No part of the wall is in both a pipe and a cable.
+spec fn keeps_pipes_from_cables(hidden: [Placed]) -> Bool {
+  every pipe in hidden {
+    every cable in hidden {
+      every spot: Spot { not clash_at(pipe, cable, spot) }
+    }
+  }
+}
+
+spec fn clash_at(pipe: Placed, cable: Placed, spot: Spot) -> Bool {
+  pipe.feature is :pipe(_)
+    and cable.feature is :cable(_)
+    and pipe.shape.has(spot)
+    and cable.shape.has(spot)
+}
+
+pub fn Wall.new(take described: Description) -> Wall {
+  refuse_repeated_names(described.features)
+  hidden =
+    described.features.map(feature => Placed { feature, shape: shape_of(feature, described) })
+  refuse_clashes(hidden)
+  Wall { description: described, hidden }
+}
+
+// Two rows with one name would read as one feature listed twice.
+fn refuse_repeated_names(features: [Feature]) {
+  var names = Set<Text>()
+  for feature in features {
+    if not names.add(unicode.name_key(feature.name())) {
+      fail Refusal.repeated_name(feature.name())
+    }
+  }
+}
+
+// The grid is cut along every face of every shape, so two shapes share a cell just if they share
+// a spot, whatever the size of the cells.
+fn refuse_clashes(hidden: [Placed]) {
+  claim if succeeds { keeps_pipes_from_cables(hidden) }
+
+  // It only refuses a real clash, and names the two that meet there.
+  claim if fails { fails Refusal.clash(_, _, _) }
+  claim if fails Refusal.clash(pipe_name, cable_name, spot) {
+    any pipe in hidden {
+      any cable in hidden {
+        clash_at(pipe, cable, spot)
+          and pipe.feature.name() == pipe_name
+          and cable.feature.name() == cable_name
+      }
+    }
+  }
+
+  for pipe in hidden {
+    if pipe.feature is not :pipe(_) { continue }
+    for cable in hidden {
+      if cable.feature is :cable(_) and pipe.shape.shared_spot(cable.shape) is some(spot) {
+        fail Refusal.clash(pipe.feature.name(), cable.feature.name(), spot)
+      }
+    }
+  }
+}
+
+fn shape_of(feature: Feature, wall: Description) -> Shape {
+  site = Site { wall, name: feature.name() }
+  match feature {
+    :stud(stud) =>
+      site.patch(stud.layer, (stud.left_mm, stud.bottom_mm), stud.width_mm, stud.height_mm)
+    :gap(gap) => {
+      shape = site.patch(gap.layer, (gap.left_mm, gap.bottom_mm), gap.width_mm, gap.height_mm)
+      if not wall.layers[gap.layer - 1].material.is_insulation {
+        fail Refusal.not_insulation(gap.name, gap.layer)
+      }
+
+      shape
+    }
+    :pipe(pipe) => site.run(pipe.route_mm, pipe.depth_mm, pipe.diameter_mm)
+    :cable(cable) => site.run(cable.route_mm, cable.depth_mm, cable.diameter_mm)
+  }
+}
+
+// The wall that a feature has to fit in, and the name to give if it doesn't.
+type Site { wall: read Description, name: Str }
+
+// A rectangle that goes right through one layer.
+fn Site.patch(self, layer: Int, corner: Point, width: Length, height: Length?) -> Shape {
+  if not (1 <= layer <= @wall.layers.size) { fail Refusal.no_such_layer(@name, layer) }
+
+  (left, bottom) = corner
+  top = if height is some(mm) { bottom + mm } else { @wall.height_mm }
+  x = @span_within(left, left + width, @wall.width_mm)
+  y = @span_within(bottom, top, @wall.height_mm)
+  Shape { blocks: [Block { x, y, depth: @wall.layer_depths()[layer - 1] }] }
+}
+
+// A bar with a square section, which follows a route.
+fn Site.run(self, route: [Point], near_side: Position, diameter: Length) -> Shape {
+  if route.any(((x, y)) => x > @wall.width_mm or y > @wall.height_mm) {
+    fail Refusal.sticks_out(@name)
+  }
+
+  depth = @span_within(near_side, near_side + diameter, @wall.thickness_mm())
+  var blocks = List<Block>()
+  for i in 1..route.size {
+    (start, end) = (route[i - 1], route[i])
+    x = thickened(start.0, end.0, diameter, @wall.width_mm)
+    y = thickened(start.1, end.1, diameter, @wall.height_mm)
+    blocks.push(Block { x, y, depth })
+  }
+
+  Shape { blocks }
+}
+
+fn Site.span_within(self, start: Size, end: Size, limit: Int) -> Span {
+  if not (start < end <= limit) { fail Refusal.sticks_out(@name) }
+  Span { start, end }
+}
+
+// Widens a stretch of center line to a diameter. A route may run right to the wall's edge, where
+// it's cut off.
+fn thickened(one_end: Position, other_end: Position, diameter: Length, edge: Length) -> Span {
+  start = min(one_end, other_end) - diameter / 2
+  end = max(one_end, other_end) + diameter.ceil_div(2)
+  Span { start: max(start, 0), end: min(end, edge) }
+}

@@ -1,0 +1,61 @@
+import ./description { Cable, Gap, Pipe, Stud }
+import ./samples { winter_wall }
+
+fn refusal(features: [Feature]) -> Text {
+  _ = Wall(winter_wall(features)) catch e { return e.message() }
+  "accepted"
+}
+
+test "a pipe and a cable that cross are refused by name, in either order" {
+  (pipe, cable) = (samples.pipe("Hot feed", 100, 20), samples.cable("Oven", 50, 30))
+  message = `pipe "Hot feed" and cable "Oven" claim the same cell, at x 93, y 45, depth 30 mm`
+  expect refusal([pipe, cable]) == message
+  expect refusal([cable, samples.pipe("Bystander", 20, 50), pipe]) == message
+}
+
+test "a cable may touch a pipe, but not enter it by a millimeter" {
+  depth = each(0..50)
+  outcome = refusal([samples.pipe("Pipe", 100, 20), samples.cable("Cable", 50, depth)])
+  expect (outcome == "accepted") == (depth <= 10 or depth >= 35)
+}
+
+test "every leg of a route counts, and the inside of its bend doesn't" {
+  pipe = Pipe { name: "P", route_mm: [(20, 0), (20, 150), (200, 150)], depth_mm: 20, water_c: 60.0 }
+  cable = Cable { name: "C", route_mm: [(100, 100), (100, 0)], depth_mm: 20, amps: 1.0 }
+  expect refusal([:pipe(pipe), :cable(cable)]) == "accepted"
+  expect refusal([:pipe(pipe), :cable(Cable { ..cable, route_mm: [(100, 200), (100, 0)] })])
+    == `pipe "P" and cable "C" claim the same cell, at x 95, y 143, depth 20 mm`
+}
+
+test "other features may overlap" {
+  pipes = [samples.pipe("a", 100, 20), samples.pipe("b", 100, 20)]
+  cables = [samples.cable("c", 50, 40), samples.cable("d", 50, 40)]
+  expect refusal(pipes[..] + cables + [samples.stud("e", 90), samples.gap("f", 0, 200)])
+    == "accepted"
+}
+
+test "names have to differ by more than their case" {
+  expect refusal([samples.stud("Left", 0), samples.gap("left", 50, 50)])
+    == `two features are named "left"`
+}
+
+test "a feature has to fit in the wall" {
+  expect refusal([samples.stud("a", 162), samples.pipe("b", 200, 70)]) == "accepted"
+  misfit = each(
+    samples.stud("a", 163),
+    samples.pipe("a", 201, 20),
+    samples.pipe("a", 100, 71),
+    samples.cable("a", 201, 20),
+    Feature.stud(Stud { name: "a", layer: 2, left_mm: 0, bottom_mm: 200 }),
+    Feature.stud(Stud { name: "a", layer: 2, left_mm: 0, height_mm: 201 }),
+  )
+  expect refusal([misfit]) == `"a" sticks out of the wall`
+}
+
+test "a gap has to be in a layer of insulation" {
+  gap = Gap { name: "a", layer: 1, left_mm: 0, width_mm: 50 }
+  expect refusal([:gap(gap)]) == `gap "a" is in layer 1, which isn't insulation`
+  layer = each(Int.min_value(), 0, 4)
+  expect refusal([:gap(Gap { ..gap, layer })])
+    == "\"a\" is in layer {layer}, which the wall doesn't have"
+}

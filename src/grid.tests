@@ -1,0 +1,44 @@
+import ./description { Description }
+import ./geometry { Spot }
+import ./samples { Sketch }
+
+type CellSize = Int where 15 <= it <= 300
+
+expect cut([Span { start: 3, end: 4 }, Span { start: 0, end: 25 }], 10).map(cell => cell.end)
+  == [3, 4, 11, 18, 25]
+
+test "the cells fill the wall, and none is too long" (sketches: List<Sketch>, cell_mm: CellSize) {
+  grid = Grid(
+    Wall(Description { ..samples.sketched_wall(sketches), cell_mm }) catch :clash(_, _, _) {
+      return
+    }
+  )
+  for (cells, length) in [(grid.columns, 200), (grid.rows, 200), (grid.slices, 85)] {
+    expect cells[0].start == 0 and cells[cells.size - 1].end == length
+    for i in 1..cells.size { expect cells[i].start == cells[i - 1].end }
+    expect cells.all(cell => cell.length() <= cell_mm)
+  }
+}
+
+test "a feature gets just the cells that it fills" (sketch: Sketch, cell_mm: CellSize) {
+  built = Wall(Description { ..samples.sketched_wall([sketch]), cell_mm })
+  (grid, shape) = (Grid(built), built.hidden[0].shape)
+  var filled = List<Int>()
+  for cell in 0..grid.cell_count() {
+    Block { x, y, depth } = grid.block(cell)
+    is_inside = shape.has(Spot { x: x.start, y: y.start, depth: depth.start })
+    expect shape.has(Spot { x: x.end - 1, y: y.end - 1, depth: depth.end - 1 }) == is_inside
+    if is_inside { filled.push(cell) }
+  }
+
+  expect filled.size > 0
+  expect grid.cells_in(shape) == filled
+}
+
+test "a pipe and a cable that touch share no cell, however coarse the grid" (cell_mm: CellSize) {
+  features = [samples.pipe("Pipe", 100, 20), samples.cable("Cable", 50, 35)]
+  built = Wall(Description { ..samples.winter_wall(features), cell_mm })
+  grid = Grid(built)
+  pipe_cells = Set.of(grid.cells_in(built.hidden[0].shape))
+  expect not grid.cells_in(built.hidden[1].shape).any(cell => pipe_cells.has(cell))
+}

@@ -37,14 +37,16 @@ pub fn Network.new(columns: Size, rows: Size, slices: Size) -> Network {
   }
 }
 
-// Returns the cell that comes after this one along an axis.
-pub fn Network.next(self, cell: Int, axis: Axis) -> Int {
+fn Network.stride(self, axis: Axis) -> Int {
   match axis {
-    :across => cell + 1
-    :up => cell + @columns
-    :through => cell + @slice_size
+    :across => 1
+    :up => @columns
+    :through => @slice_size
   }
 }
+
+// Returns the cell that comes after this one along an axis.
+pub fn Network.next(self, cell: Int, axis: Axis) -> Int { cell + @stride(axis) }
 
 // Joins a cell to the next one along an axis.
 pub fn Network.link(edit self, cell: Int, axis: Axis, conductance: F64) {
@@ -61,6 +63,22 @@ pub fn Network.anchor(edit self, cell: Int, conductance: F64, celsius: F64) {
 }
 
 pub fn Network.heat(edit self, cell: Int, watts: F64) { @inflow_at_zero[cell] += watts }
+
+// Keeps a cell at one temperature, by cutting its links and making it an anchor for its neighbors.
+// So this has to come after all of the cell's links, anchors and heat.
+pub fn Network.hold(edit self, cell: Int, celsius: F64) {
+  for axis in Axis.all {
+    (previous, next) = (cell - @stride(axis), cell + @stride(axis))
+    for (link, neighbor) in [(previous, previous), (cell, next)] {
+      if not (0 <= neighbor < @total_conductance.size) { continue }
+      conductance = replace(edit @links[Int(axis)][link], 0.0)
+      @inflow_at_zero[neighbor] += conductance * celsius
+    }
+  }
+
+  @total_conductance[cell] = 1.0
+  @inflow_at_zero[cell] = celsius
+}
 
 // Returns the temperatures at which every cell loses as much heat as it gains, by preconditioned
 // conjugate gradients. Every cell needs a path to an anchor. A good guess only saves time.

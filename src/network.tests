@@ -60,6 +60,15 @@ test "matches elimination" (columns: Extent, rows: Extent, slices: Extent, seed:
     }
   }
 
+  for cell in 0..size {
+    if not rng.chance(0.15) { continue }
+    celsius = 80.0 * rng.float()
+    network.hold(cell, celsius)
+    equations[cell].fill(0.0)
+    equations[cell][cell] = 1.0
+    equations[cell][size] = celsius
+  }
+
   solved = network.solve(List.filled_by(size, _ => 100.0 * rng.float()))
   for cell, exact in eliminate(equations) { expect (solved[cell] - exact).abs() < 1.0e-6 }
 }

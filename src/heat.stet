@@ -1,0 +1,190 @@
+// Steady heat flow through a wall, by finite volumes. Heat passes between each face and its air,
+// and none crosses the wall's four edges.
+import ./description { Cable, Description, Feature, Side }
+import ./geometry { Block, meters }
+import ./grid { Grid }
+import ./materials
+import ./network { Axis, Network }
+import ./wall { Placed }
+
+// The resistance between a face and its air, in m² K/W, from ISO 6946. Wind lowers it outside.
+table film_resistance(side: Side) -> F64 {
+  :inside  => 0.13
+  :outside => 0.04
+}
+
+fn air_celsius(described: Description, side: Side) -> F64 {
+  match side {
+    :inside => described.inside_c
+    :outside => described.outside_c
+  }
+}
+
+// In °C. A face has a value for each of the grid's columns in each of its rows.
+pub data Temperatures { cells: List<F64>, inside_face: List<F64>, outside_face: List<F64> }
+
+pub fn Temperatures.face(self, side: Side) -> [F64] {
+  match side {
+    :inside => @inside_face
+    :outside => @outside_face
+  }
+}
+
+// Solves a wall that has only the features in `present`. A guess from a similar wall saves time.
+pub fn solve(
+  described: Description,
+  grid: Grid,
+  present: [Placed],
+  take guess: List<F64>? = none,
+) -> Temperatures {
+  model = Model(described, grid, present)
+  cells = model.network().solve(guess else List.filled(grid.cell_count(), described.inside_c))
+  Temperatures {
+    inside_face: model.face(:inside, cells),
+    outside_face: model.face(:outside, cells),
+    cells,
+  }
+}
+
+// What each cell is filled with.
+type Model {
+  described: read Description,
+  grid: read Grid,
+  conductivity: List<F64> = [],
+  cable_watts: Map<Int, F64> = Map(),
+  water_celsius: Map<Int, F64> = Map(),
+}
+
+fn Model.new(described: Description, grid: Grid, present: [Placed]) -> Model {
+  var model = Model { described, grid }
+  depths = described.layer_depths()
+  for slice in grid.slices {
+    layer = described.layers[depths.partition_point(depth => depth.end <= slice.start)]
+    model.conductivity.grow_by(
+      grid.slice_size(),
+      layer.conductivity else layer.material.conductivity,
+    )
+  }
+
+  for placed in present.sorted_by(placed => precedence(placed.feature)) { model.install(placed) }
+
+  model
+}
+
+// Where features overlap, the greater one fills the cell, in whatever order they were listed. So a
+// stud stands in a gap, and a pipe or a cable is drilled through both.
+fn precedence(feature: Feature) -> (Int, F64) {
+  match feature {
+    :gap(_) => (0, 0.0)
+    :stud(stud) => (1, stud.material.conductivity)
+    :cable(_) => (2, 0.0)
+    :pipe(pipe) => (3, pipe.water_c)
+  }
+}
+
+fn Model.install(edit self, placed: Placed) {
+  cells = @grid.cells_in(placed.shape)
+  conductivity = match placed.feature {
+    :gap(gap) =>
+      materials.air_space_conductivity(meters(@described.layers[gap.layer - 1].thickness_mm))
+    :stud(stud) => stud.material.conductivity
+    :cable(_) => materials.cable_conductivity
+    :pipe(_) => materials.pipe_conductivity
+  }
+
+  for cell in cells { @conductivity[cell] = conductivity }
+
+  match placed.feature {
+    :pipe(pipe) => for cell in cells { @water_celsius[cell] = pipe.water_c }
+    :cable(cable) => {
+      density = watts_of(cable) / cells.sum(cell => volume(@grid.block(cell)))
+      for cell in cells {
+        @cable_watts.get_or_insert(cell, 0.0) += density * volume(@grid.block(cell))
+      }
+    }
+    :gap(_) | :stud(_) => {}
+  }
+}
+
+fn watts_of(cable: Cable) -> F64 {
+  var length = 0
+  for i in 1..cable.route_mm.size {
+    (start, end) = (cable.route_mm[i - 1], cable.route_mm[i])
+    length += (end.0 - start.0).abs() + (end.1 - start.1).abs()
+  }
+
+  meters(length) * materials.cable_watts_per_meter(cable.amps, cable.wire_mm2)
+}
+
+fn extent(block: Block, axis: Axis) -> F64 {
+  match axis {
+    :across => meters(block.x.length())
+    :up => meters(block.y.length())
+    :through => meters(block.depth.length())
+  }
+}
+
+fn volume(block: Block) -> F64 {
+  extent(block, :across) * extent(block, :up) * extent(block, :through)
+}
+
+// The area through which heat leaves a cell along an axis.
+fn Model.area(self, cell: Int, axis: Axis) -> F64 {
+  block = @grid.block(cell)
+  volume(block) / extent(block, axis)
+}
+
+// The resistance from a cell's center to its side, in m² K/W.
+fn Model.half_resistance(self, cell: Int, axis: Axis) -> F64 {
+  extent(@grid.block(cell), axis) / (2.0 * @conductivity[cell])
+}
+
+fn Model.network(self) -> Network {
+  var network = Network(@grid.columns.size, @grid.rows.size, @grid.slices.size)
+  for slice in 0..@grid.slices.size {
+    for row in 0..@grid.rows.size {
+      for column in 0..@grid.columns.size {
+        cell = @grid.cell(column, row, slice)
+        if column + 1 < @grid.columns.size { @join(edit network, cell, :across) }
+        if row + 1 < @grid.rows.size { @join(edit network, cell, :up) }
+        if slice + 1 < @grid.slices.size { @join(edit network, cell, :through) }
+      }
+    }
+  }
+
+  for side in Side.all {
+    for cell in @cells_at(side) {
+      resistance = film_resistance(side) + @half_resistance(cell, :through)
+      network.anchor(cell, @area(cell, :through) / resistance, air_celsius(@described, side))
+    }
+  }
+
+  for cell, watts in @cable_watts { network.heat(cell, watts) }
+
+  // Flowing water keeps the whole of a pipe at one temperature.
+  for cell, celsius in @water_celsius { network.hold(cell, celsius) }
+
+  network
+}
+
+fn Model.join(self, edit network: Network, cell: Int, axis: Axis) {
+  next = network.next(cell, axis)
+  resistance = @half_resistance(cell, axis) + @half_resistance(next, axis)
+  network.link(cell, axis, @area(cell, axis) / resistance)
+}
+
+fn Model.cells_at(self, side: Side) -> List<Int> {
+  first = match side {
+    :inside => 0
+    :outside => @grid.cell_count() - @grid.slice_size()
+  }
+
+  List.filled_by(@grid.slice_size(), i => first + i)
+}
+
+// A face's temperature lies between its air's and that of the center of the cell behind it.
+fn Model.face(self, side: Side, cells: [F64]) -> List<F64> {
+  (air, film) = (air_celsius(@described, side), film_resistance(side))
+  @cells_at(side)
+    .map(cell => air + (cells[cell] - air) * film / (film + @half_resistance(cell, :through)))
+}

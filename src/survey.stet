@@ -1,0 +1,78 @@
+// Photographs a wall, and finds which of its features could be noticed, by solving it again
+// without each one.
+import parallel
+import ./camera { Frame, Lens }
+import ./description { Degrees, Noise }
+import ./grid { Grid }
+import ./heat { Temperatures }
+import ./wall { Placed, Wall }
+
+pub table Verdict | words: Str {
+  noticeable      | "noticeable"
+  lost_in_blur    | "lost in blur"
+  lost_in_noise   | "lost in noise"
+}
+
+// The largest change that a feature makes anywhere on the camera's face of the wall, before and
+// after the blur. It's positive if the feature warms the face.
+pub data Effect { on_surface: Degrees, after_blur: Degrees }
+
+pub data Answer { placed: Placed, effect: Effect, verdict: Verdict }
+
+pub data Survey { picture: Frame, answers: List<Answer> }
+
+pub fn Survey.new(wall: Wall, grid: Grid) -> Survey {
+  spec features = wall.description.features
+
+  // There's one answer for each feature that was described, in the same order.
+  claim if succeeds { result.answers.size == features.size }
+  claim if succeeds {
+    every i, answer in result.answers { identical(answer.placed.feature, features[i]) }
+  }
+
+  // Nobody is expected to spot a change that's no greater than the noise.
+  claim if succeeds {
+    every answer in result.answers {
+      if answer.verdict == :noticeable {
+        exceeds(answer.effect.on_surface, wall.description.camera.noise_c)
+      }
+    }
+  }
+
+  settings = wall.description.camera
+  lens = Lens(wall.description, grid)
+  whole = heat.solve(wall.description, grid, wall.hidden)
+  answers = parallel.filled_by(wall.hidden.size, i => {
+    effect = effect_of(i, wall, grid, lens, whole)
+    Answer { placed: wall.hidden[i], effect, verdict: judge(effect, settings.noise_c) }
+  })
+
+  Survey { picture: lens.view(whole.face(settings.side)).with_noise(settings), answers }
+}
+
+spec fn exceeds(change: Degrees, noise: Degrees) -> Bool { not (-noise <= change <= noise) }
+
+fn judge(effect: Effect, noise: Noise) -> Verdict {
+  claim (result == :lost_in_noise) == not exceeds(effect.on_surface, noise)
+  claim (result == :noticeable)
+    == (exceeds(effect.on_surface, noise) and exceeds(effect.after_blur, noise))
+
+  if effect.on_surface.abs() <= noise { return :lost_in_noise }
+  if effect.after_blur.abs() <= noise { :lost_in_blur } else { :noticeable }
+}
+
+// The wall without the feature keeps the same grid, so that a change of cells can't pass for a
+// change of temperature.
+fn effect_of(feature: Int, wall: Wall, grid: Grid, lens: Lens, whole: Temperatures) -> Effect {
+  others = wall.hidden[..feature] + wall.hidden[feature + 1..]
+  without = heat.solve(wall.description, grid, others, whole.cells)
+  side = wall.description.camera.side
+  change = List.filled_by(grid.slice_size(), at => whole.face(side)[at] - without.face(side)[at])
+  Effect { on_surface: largest(change), after_blur: largest(lens.view(change).celsius) }
+}
+
+fn largest(changes: [F64]) -> Degrees {
+  change = changes.max_by(change => change.abs()) else panic("a face has at least one cell")
+  Degrees.from_float(change, :half_even)
+    else panic("a wall that has settled has finite temperatures")
+}

@@ -1,0 +1,78 @@
+import ./description { Camera, Description, Feature, Side }
+import ./samples { Sketch, winter_wall }
+
+fn surveyed(described: Description) -> Survey {
+  built = Wall(described)
+  Survey(built, Grid(built))
+}
+
+fn seen_by(settings: Camera, features: [Feature]) -> Survey {
+  surveyed(Description { ..winter_wall(features), camera: Camera { ..settings, pixels: 20 } })
+}
+
+fn Survey.verdicts(self) -> List<Verdict> { @answers.map(answer => answer.verdict) }
+
+test "a change that only equals the noise isn't noticeable, warm or cold" {
+  (tie, more) =
+    each((Degrees.units(50), Degrees.units(51)), (Degrees.units(-50), Degrees.units(-51)))
+  expect judge(Effect { on_surface: tie, after_blur: tie }, 0.05) == :lost_in_noise
+  expect judge(Effect { on_surface: more, after_blur: tie }, 0.05) == :lost_in_blur
+  expect judge(Effect { on_surface: more, after_blur: more }, 0.05) == :noticeable
+}
+
+// The wall passes 25 / 1.818 W/m² with its insulation, and 25 / 0.50149 without. The two air films
+// take 0.13 and 0.04 of the difference.
+test "a gap's effect on each face matches a sum done by hand" {
+  (side, change) = each((Side.inside, Degrees.units(-4693)), (Side.outside, Degrees.units(1444)))
+  survey = seen_by(Camera { side }, [samples.gap("Gap", 0, 200)])
+  expect survey.answers[0].effect == Effect { on_surface: change, after_blur: change }
+}
+
+test "an effect is what deleting the feature from the description does to the picture" {
+  features = [samples.stud("Stud", 20), samples.gap("Gap", 40, 60), samples.pipe("Pipe", 150, 30)]
+  gone = each(0..3)
+
+  // Cells of 1 mm make the same grid with or without the feature, and a low wall keeps that quick.
+  var described = Description { ..winter_wall(features), cell_mm: 1, height_mm: 1 }
+  described.camera.noise_c = 0
+  if edit described.features[2] is :pipe(pipe) { pipe.route_mm = [(150, 0), (150, 1)] }
+
+  before = surveyed(described)
+  _ = described.features.remove(gone)
+  after = surveyed(described).picture.celsius
+  change = List.filled_by(after.size, at => before.picture.celsius[at] - after[at])
+  expect before.answers[gone].effect.after_blur == largest(change)
+}
+
+test "a loaded cable shows, and a nearly idle one deep in the wall doesn't" {
+  survey = seen_by(Camera {}, [samples.cable("Oven", 50, 12), samples.cable("Lamp", 150, 72, 1.0)])
+  expect survey.verdicts() == [:noticeable, :lost_in_noise]
+}
+
+test "with no difference across the wall, even a perfect camera sees no stud or gap" {
+  var described = winter_wall([samples.stud("Stud", 20), samples.gap("Gap", 100, 80)])
+  described.outside_c = described.inside_c
+  described.camera.noise_c = 0
+  expect surveyed(described).verdicts() == [:lost_in_noise, :lost_in_noise]
+}
+
+test "a blurry camera loses a thin line that a sharp one shows" {
+  features = [samples.cable("Oven", 100, 12)]
+  expect seen_by(Camera { noise_c: 3, blur_mm: 0 }, features).verdicts() == [:noticeable]
+  expect seen_by(Camera { noise_c: 3, blur_mm: 150 }, features).verdicts() == [:lost_in_blur]
+}
+
+test "a feature that another one covers changes nothing, and is still listed" {
+  survey =
+    seen_by(Camera { noise_c: 0 }, [samples.gap("Wide", 0, 150), samples.gap("Within", 50, 50)])
+  expect survey.verdicts() == [:noticeable, :lost_in_noise]
+}
+
+test "the seed changes the picture, and never an answer" (sketches: [Sketch; 3]) {
+  var described = samples.sketched_wall(sketches)
+  first = surveyed(described) catch wall.Refusal(:clash(_, _, _)) { return }
+  described.camera.seed += 1
+  second = surveyed(described)
+  expect first.answers == second.answers
+  expect first.picture != second.picture
+}

@@ -4,6 +4,7 @@ import io
 import system
 import ./description
 import ./grid { Grid }
+import ./picture
 import ./sheet
 import ./survey { Survey }
 import ./wall { Wall }
@@ -11,10 +12,11 @@ import ./wall { Wall }
 // Simulates a thermal camera's view of a wall, and prints which hidden features could be noticed.
 data Options {
   wall: cli.File,                // the wall's description, in JSON
+  out: cli.File,                 // the folder for picture.svg
   max_cells: Size = 10_000_000,  // refuse a larger grid, which could use up the memory
 }
 
-Options is cli.Cli { wall as "WALL" }
+Options is cli.Cli { wall as "WALL", out as "-o --out FOLDER" }
 
 table Trouble | exit_code: u8 {
   refused     | 1
@@ -26,14 +28,24 @@ type Failure { trouble: Trouble, message: Text }
 
 fn Failure.new(trouble: Trouble, message: Str) -> Failure { Failure { trouble, message } }
 
-fn read_wall(file: cli.File) -> Wall {
-  source = io.read(file.path()) catch e { fail Failure(:unreadable, "{e}") }
+fn read_wall(file: Path) -> Wall {
+  source = io.read(file) catch e { fail Failure(:unreadable, "{e}") }
   described = description.parse(source) catch e { fail Failure(:refused, "{e}") }
   Wall(described) catch e { fail Failure(:refused, e.message()) }
 }
 
+fn save(options: Options, practice: Str) {
+  picture_file: Path = "{options.out.path()}/picture.svg"
+  if io.is_same_file(options.wall.path(), picture_file) {
+    fail Failure(:refused, "the output would overwrite the description")
+  }
+
+  io.make_folders(options.out.path())
+  io.save(picture_file, practice)
+}
+
 fn run(options: Options) {
-  built = read_wall(options.wall)
+  built = read_wall(options.wall.path())
   cells = Grid(built)
   if cells.cell_count() > options.max_cells {
     fail Failure(
@@ -43,6 +55,10 @@ fn run(options: Options) {
   }
 
   found = Survey(built, cells) catch e { fail Failure(:refused, "{e}") }
+  save(options, picture.practice(built.description, found.picture)) catch io.Error(e) {
+    fail Failure(:output_lost, "{e}")
+  }
+
   io.write_stdout(sheet.as_text(built.description, found.answers)) catch e {
     fail Failure(:output_lost, "{e}")
   }

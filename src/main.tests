@@ -1,5 +1,5 @@
 // These tests run the real main on a simulated machine.
-import server/scenarios { CommandResult, run_command, write_file }
+import server/scenarios { CommandResult, read_file, run_command, write_file }
 
 const hall = `
   {"title": "Hall", "width_mm": 200, "height_mm": 100, "cell_mm": 50,
@@ -39,25 +39,30 @@ fn refused(message: Str) -> CommandResult {
   CommandResult { exit_code: 1, stderr: "warm-shapes: {message}\n" }
 }
 
-test "prints the answer sheet" with scenarios {
+test "saves the picture, and prints the answer sheet" with scenarios {
   with_hall(() => {
-    expect run_command("wall.json") == CommandResult { stdout: hall_answers }
+    expect run_command("wall.json -o out") == CommandResult { stdout: hall_answers }
+    expect read_file("out/picture.svg") is some(svg)
+      and svg.contains(">Hall<")
+      and not svg.contains("Riser")
   })
 }
 
 test "refuses a pipe and a cable in one cell, and names both" with scenarios {
   with_hall(() => {
     write_file("wall.json", hall.replace("92", "25"))
-    expect run_command("wall.json")
+    expect run_command("wall.json -o out")
       == refused(`pipe "Riser" and cable "Bell" claim the same cell, at x 83, y 45, depth 25 mm`)
+    expect read_file("out/picture.svg") is none
   })
 }
 
 test "says what's wrong with a description or its file" with scenarios {
   with_hall(() => {
     write_file("wall.json", hall.replace("12", "0"))
-    expect run_command("wall.json") == refused(`"layers[0].thickness_mm": must be 1 to 100000`)
-    expect run_command("none.json") == CommandResult {
+    expect run_command("wall.json -o out")
+      == refused(`"layers[0].thickness_mm": must be 1 to 100000`)
+    expect run_command("none.json -o out") == CommandResult {
       exit_code: 2,
       stderr: "warm-shapes: \"none.json\": no such file or folder\n",
     }
@@ -66,8 +71,23 @@ test "says what's wrong with a description or its file" with scenarios {
 
 test "refuses a grid that's larger than it was told to allow" with scenarios {
   with_hall(() => {
-    expect run_command("wall.json --max-cells 107")
+    expect run_command("wall.json -o out --max-cells 107")
       == refused("the grid needs 108 cells, so raise cell_mm or --max-cells")
-    expect run_command("wall.json --max-cells 108").exit_code == 0
+    expect run_command("wall.json -o out --max-cells 108").exit_code == 0
+  })
+}
+
+test "never writes over the description" with scenarios {
+  with_hall(() => {
+    write_file("picture.svg", hall)
+    expect run_command("picture.svg -o .") == refused("the output would overwrite the description")
+    expect read_file("picture.svg") == hall
+  })
+}
+
+test "reports a folder that can't be made" with scenarios {
+  with_hall(() => {
+    result = run_command("wall.json -o wall.json")
+    expect result.exit_code == 3 and result.stdout == ""
   })
 }

@@ -22,10 +22,10 @@ cat > wall.json <<'END'
 {"width_mm": 600, "height_mm": 400, "inside_c": 20, "outside_c": 0,
  "layers": [{"material": "brick", "thickness_mm": 100}]}
 END
-expect_exit 0 "$PROGRAM" wall.json
+expect_exit 0 "$PROGRAM" wall.json -o lesson
 expect_text out 'Nothing is hidden in this wall.'
 
-expect_exit 2 "$PROGRAM" missing
+expect_exit 2 "$PROGRAM" missing -o lesson
 expect_text err 'no such file or folder'
 
 expect_exit 0 "$PROGRAM" --help

@@ -2,6 +2,7 @@
 import cli
 import io
 import system
+import ./answer_page
 import ./description
 import ./grid { Grid }
 import ./picture
@@ -12,7 +13,7 @@ import ./wall { Wall }
 // Simulates a thermal camera's view of a wall, and prints which hidden features could be noticed.
 data Options {
   wall: cli.File,                // the wall's description, in JSON
-  out: cli.File,                 // the folder for picture.svg
+  out: cli.File,                 // the folder for picture.svg and answers.svg
   max_cells: Size = 10_000_000,  // refuse a larger grid, which could use up the memory
 }
 
@@ -34,14 +35,19 @@ fn read_wall(file: Path) -> Wall {
   Wall(described) catch e { fail Failure(:refused, e.message()) }
 }
 
-fn save(options: Options, practice: Str) {
-  picture_file: Path = "{options.out.path()}/picture.svg"
-  if io.is_same_file(options.wall.path(), picture_file) {
+fn save(folder: Path, wall_file: Path, practice: Str, answers: Str) {
+  picture_file: Path = "{folder}/picture.svg"
+  answers_file: Path = "{folder}/answers.svg"
+  if [picture_file, answers_file].any(file => io.is_same_file(wall_file, file)) {
     fail Failure(:refused, "the output would overwrite the description")
   }
 
-  io.make_folders(options.out.path())
+  io.make_folders(folder)
+
+  // The old answers go first, so that a run that's cut short can't leave them with a new picture.
+  io.remove(answers_file)
   io.save(picture_file, practice)
+  io.save(answers_file, answers)
 }
 
 fn run(options: Options) {
@@ -55,7 +61,9 @@ fn run(options: Options) {
   }
 
   found = Survey(built, cells) catch e { fail Failure(:refused, "{e}") }
-  save(options, picture.practice(built.description, found.picture)) catch io.Error(e) {
+  practice = picture.practice(built.description, found.picture)
+  answers = answer_page.draw(built.description, found)
+  save(options.out.path(), options.wall.path(), practice, answers) catch io.Error(e) {
     fail Failure(:output_lost, "{e}")
   }
 

@@ -39,9 +39,10 @@ fn refused(message: Str) -> CommandResult {
   CommandResult { exit_code: 1, stderr: "warm-shapes: {message}\n" }
 }
 
-test "saves the picture, and prints the answer sheet" with scenarios {
+test "saves the picture and the answer sheet, and prints the answers" with scenarios {
   with_hall(() => {
     expect run_command("wall.json -o out") == CommandResult { stdout: hall_answers }
+    expect read_file("out/answers.svg") is some(answers) and answers.contains(">Riser<")
     expect read_file("out/picture.svg") is some(svg)
       and svg.contains(">Hall<")
       and not svg.contains("Riser")

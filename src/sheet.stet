@@ -12,6 +12,9 @@ pub table Column | heading: Str | is_number: Bool {
   verdict        | "Verdict"    | false
 }
 
+pub const key = "The two temperatures are the most that a feature warms (+) or cools (-) any part "
+  + "of the surface, before and after the camera's blur. Both have to exceed the camera's noise."
+
 pub fn cell(column: Column, index: Int, answer: Answer) -> Text {
   match column {
     :number => "{index + 1}"

@@ -1,0 +1,158 @@
+// Draws the answer sheet as SVG: the picture with each feature traced and numbered, and a table.
+import markup
+import ./description { Description, Point }
+import ./picture { Area, Page }
+import ./sheet { Column }
+import ./survey { Answer, Survey, Verdict }
+import ./wall { Placed }
+
+const badge_radius = 12.0
+const badge_spacing = 60.0  // Badges this far apart can't be mistaken for each other's.
+const row_padding = 6.0
+
+// Together these fill the page between its margins.
+table column_width(column: Column) -> F64 {
+  :number                    => 50.0
+  :feature                   => 320.0
+  :what                      => 274.0
+  :on_surface or :after_blur => 120.0
+  :verdict                   => 140.0
+}
+
+// A place on the page.
+type Dot { x: F64, y: F64 }
+
+// How a feature is traced. The dashes tell the verdicts apart on a black-and-white printout too.
+type Pen { color: Str, dashes: Str }
+
+table pen_for(verdict: Verdict) -> Pen {
+  :noticeable                     => Pen { color: "#5ff5d2", dashes: "none" }
+  :lost_in_blur or :lost_in_noise => Pen { color: "#ffffff", dashes: "6 5" }
+}
+
+pub fn draw(described: Description, survey: Survey) -> Text {
+  var page = Page {}
+  area = page.add_photo("Answers: {described.title}", described, survey.picture)
+  page.parts.append(tracings(survey.answers, described, area))
+  page.add_paragraph(sheet.layers(described))
+  page.bottom += 12.0
+  page.add_paragraph(sheet.score(survey.answers), 19.0)
+  if not survey.answers.is_empty() {
+    add_table(edit page, survey.answers)
+    page.bottom += 12.0
+    page.add_paragraph(
+      "Solid lines trace what could be noticed, and dashed lines what couldn't. {sheet.key}",
+      13.0,
+    )
+  }
+
+  page.svg()
+}
+
+// All of the badges go on top of all of the lines.
+fn tracings(answers: [Answer], described: Description, area: Area) -> List<Html> {
+  var lines = List<Html>(), badges = List<Html>(), taken = List<Dot>()
+  for index, answer in answers {
+    dots = outline(answer.placed).map(point => on_page(point, described, area))
+    points = dots.map(dot => "{dot.x.to_fixed(1)},{dot.y.to_fixed(1)}").join(" ")
+    pen = pen_for(answer.verdict)
+    lines.push("""
+      <g fill="none" stroke-dasharray="{pen.dashes}">
+      <polyline points="{points}" stroke="#000" stroke-opacity="0.45" stroke-width="3.2"/>
+      <polyline points="{points}" stroke="{pen.color}" stroke-width="1.4"/></g>
+
+      """)
+
+    place = badge_place(dots, taken)
+    taken.push(place)
+    badges.push(badge(index, answer, place))
+  }
+
+  lines + badges
+}
+
+// A pipe or a cable is traced along its center, and anything else around its edge.
+fn outline(placed: Placed) -> List<Point> {
+  match placed.feature {
+    :pipe(pipe) => pipe.route_mm
+    :cable(cable) => cable.route_mm
+    :stud(_) | :gap(_) => {
+      (x, y) = (placed.shape.blocks[0].x, placed.shape.blocks[0].y)
+      [(x.start, y.start), (x.end, y.start), (x.end, y.end), (x.start, y.end), (x.start, y.start)]
+    }
+  }
+}
+
+fn on_page(point: Point, described: Description, area: Area) -> Dot {
+  from_left = match described.camera.side {
+    :inside => point.0
+    :outside => described.width_mm - point.0
+  }
+
+  Dot {
+    x: area.left + area.width * F64(from_left) / F64(described.width_mm),
+    y: area.top + area.height * (1.0 - F64(point.1) / F64(described.height_mm)),
+  }
+}
+
+fn Dot.distance(self, other: Dot) -> F64 { (@x - other.x).hypot(@y - other.y) }
+
+// Picks a place on a line's longest leg, as near to its middle as the other badges allow.
+fn badge_place(line: [Dot], taken: [Dot]) -> Dot {
+  legs = List.filled_by(line.size - 1, i => (line[i], line[i + 1]))
+  (start, end) = legs.min_by(leg => -leg.0.distance(leg.1)) else panic("a line has a leg")
+  places = [0.5, 0.4, 0.6, 0.3, 0.7, 0.2, 0.8, 0.1, 0.9, 0.0, 1.0].map(along => Dot {
+    x: start.x + along * (end.x - start.x),
+    y: start.y + along * (end.y - start.y),
+  })
+
+  places.min_by(
+    place => taken.sum(other => max(badge_spacing - place.distance(other), 0.0).powi(2))
+  ) else panic("there are places to choose from")
+}
+
+fn badge(index: Int, answer: Answer, at: Dot) -> Html {
+  """
+    <g transform="translate({at.x.round()} {at.y.round()})">
+    <circle r="{badge_radius}" fill="{pen_for(answer.verdict).color}" stroke="#1c1c24"/>
+    <text y="4.5" font-size="13" text-anchor="middle">{sheet.cell(:number, index, answer)}</text></g>
+
+    """
+}
+
+fn add_table(edit page: Page, answers: [Answer]) {
+  add_row(edit page, "bold", column => column.heading)
+  for index, answer in answers {
+    place = Dot { x: picture.margin + badge_radius, y: page.bottom + badge_radius + 4.0 }
+    page.parts.push(badge(index, answer, place))
+    add_row(edit page, "normal", column => if column == :number {
+      ""
+    } else {
+      sheet.cell(column, index, answer)
+    })
+  }
+}
+
+fn add_row(edit page: Page, weight: Str, text_in: fn(Column) -> Text) {
+  var texts = List<Html>(), x = picture.margin, line_count = 1
+  for column in Column.all {
+    width = column_width(column)
+    lines = picture.wrapped_text(
+      text_in(column),
+      x,
+      page.bottom + row_padding,
+      width - row_padding,
+      picture.text_size,
+    )
+    line_count = max(line_count, lines.size)
+    texts.append(lines)
+    x += width
+  }
+
+  page.bottom += F64(line_count) * picture.text_size * picture.line_spacing + 2.0 * row_padding
+  page.parts.push("""
+    <g font-weight="{weight}">{texts}</g>
+    <path d="M{picture.margin} {page.bottom.round() + 0.5}H{x}" stroke="#d8d8e0"/>
+
+    """)
+}

@@ -43,6 +43,7 @@ fn save(folder: Path, wall_file: Path, practice: Str, answers: Str) {
   }
 
   io.make_folders(folder)
+  _lock = io.lock("{folder}/")  // Without it, two runs could each leave one of the files.
 
   // The old answers go first, so that a run that's cut short can't leave them with a new picture.
   io.remove(answers_file)

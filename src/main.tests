@@ -1,5 +1,5 @@
 // These tests run the real main on a simulated machine.
-import server/scenarios { CommandResult, read_file, run_command, write_file }
+import server/scenarios { CommandResult, check_concurrent, read_file, run_command, write_file }
 
 const hall = `
   {"title": "Hall", "width_mm": 200, "height_mm": 100, "cell_mm": 50,
@@ -90,5 +90,31 @@ test "reports a folder that can't be made" with scenarios {
   with_hall(() => {
     result = run_command("wall.json -o wall.json")
     expect result.exit_code == 3 and result.stdout == ""
+  })
+}
+
+fn write_other_wall() { write_file("other.json", hall.replace("Hall", "Porch")) }
+
+test "two runs into one folder act as if one ran after the other" with scenarios {
+  with_hall(() => {
+    write_other_wall()
+    check_concurrent("wall.json -o out", "other.json -o out")
+  })
+}
+
+test "whatever fails, answers are never left with another wall's picture" with scenarios {
+  with_hall(() => {
+    write_other_wall()
+    expect run_command("other.json -o out").exit_code == 0
+
+    result = simulate(() => run_command("wall.json -o out"))
+    has_new_picture = read_file("out/picture.svg") is some(svg) and svg.contains("Hall")
+    if read_file("out/answers.svg") is some(answers) {
+      expect answers.contains("Hall") == has_new_picture
+    }
+
+    if result.exit_code == 0 {
+      expect has_new_picture and read_file("out/answers.svg") is not none
+    }
   })
 }

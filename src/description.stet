@@ -102,6 +102,12 @@ fn is_route(points: [Point]) -> Bool {
 
 pub type Side = inside | outside
 
+pub type Tenths = Decimal(1)
+
+pub type ScaleEnds = (Tenths, Tenths)
+  where -273.1 <= it.0 < it.1 <= 1000,
+    "must be a lower and then a higher temperature, from -273.1 to 1000"
+
 // The noise and the blur are standard deviations.
 pub data Camera {
   side: Side = :inside,
@@ -109,6 +115,7 @@ pub data Camera {
   noise_c: Noise = 0.05,
   blur_mm: Position = 10,
   seed: Int = 1,
+  scale_c: ScaleEnds? = none,
 }
 
 pub Description is Json

@@ -28,6 +28,8 @@ test "says which value is wrong" {
   expect complaint("-5.5", `"NaN"`) == `"outside_c": must be -273.15 to 1000`
   expect complaint("90", "0") == `"layers[0].thickness_mm": must be 1 to 100000`
   expect complaint("0.08", "-1") == `"camera.noise_c": must be 0 to 100`
+  expect complaint("0.08", `0, "scale_c": [20, 20]`)
+    .starts_with(`"camera.scale_c": must be a lower`)
   expect complaint("noise_c", "noise").contains("noise")
   expect complaint("Stud", each(" ", `a\nb`))
     == `"features[0].name": must be one line, and not blank`

@@ -2,6 +2,7 @@
 // orange to white.
 import colors { Color }
 import ./camera { Frame }
+import ./description { ScaleEnds }
 
 pub const shade_count = 256
 pub type Shade = Int where 0 <= it < shade_count
@@ -44,9 +45,14 @@ pub fn Scale.fitting(frame: Frame) -> Scale {
   Scale { low: coldest - slack, high: hottest + slack }
 }
 
+pub fn Scale.between(ends: ScaleEnds) -> Scale {
+  Scale { low: F64(ends.0.units) / 10.0, high: F64(ends.1.units) / 10.0 }
+}
+
 // Returns how far up the scale a temperature is, from 0 to 1.
 pub fn Scale.fraction(self, celsius: F64) -> F64 { (celsius - @low) / (@high - @low) }
 
+// A temperature beyond the scale gets the shade at its end.
 pub fn Scale.shade(self, celsius: F64) -> Shade {
   (@fraction(celsius) * F64(shade_count)).to_int_clamped(0, shade_count - 1)
 }

@@ -48,7 +48,7 @@ pub fn Page.add_photo(edit self, heading: Str, described: Description, frame: Fr
     height: max(area.height, shortest_scale_bar),
   }
 
-  scale = Scale.fitting(frame)
+  scale = described.camera.scale_c.map(ends => Scale.between(ends)) else Scale.fitting(frame)
   @parts.push(pixels(frame, scale, area))
   @parts.push(scale_bar(scale, bar))
 
@@ -122,9 +122,10 @@ fn scale_bar(scale: Scale, bar: Area) -> Html {
   right = bar.left + bar.width
   for tick in scale.ticks() {
     y = (bar.top + bar.height * (1.0 - scale.fraction(tick))).round()
+    number = tick.to_fixed(2).without_trailing_zeros()
     labels.push("""
       <path d="M{right} {y}h5" stroke="#1c1c24"/>
-      <text x="{right + 8.0}" y="{y + 4.0}" font-size="13">{tick.to_fixed(1).trim_suffix(".0")} °C</text>
+      <text x="{right + 8.0}" y="{y + 4.0}" font-size="13">{number} °C</text>
 
       """)
   }

@@ -10,6 +10,16 @@ test "each pixel is drawn once, in its temperature's color" {
   expect svg.contains(">10 °C<") and svg.contains(">30 °C<")
 }
 
+test "an instructor's own scale is used, and what's beyond it gets an end's color" {
+  var described = samples.winter_wall([])
+  described.camera.scale_c = (9.9, 10.3)
+  svg = practice(described, Frame { ..frame, celsius: [10.101, 30.0, 0.0, 0.0] })
+  expect svg.contains("<path stroke='{palette.color(128)}' d='M0 0h1'/>")
+  expect svg.contains("<path stroke='{palette.color(255)}' d='M1 0h1'/>")
+  expect svg.contains("<path stroke='{palette.color(0)}' d='M0 1h1M1 1h1'/>")
+  expect svg.contains(">10.05 °C<") and not svg.contains(">30 °C<")
+}
+
 test "only the pixels tell what's in the wall" (sketches: List<Sketch>) {
   expect practice(samples.sketched_wall(sketches), frame)
     == practice(samples.winter_wall([]), frame)

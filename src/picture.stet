@@ -63,20 +63,20 @@ pub fn Page.add_paragraph(edit self, text: Str, size: F64 = text_size) {
   @parts.append(lines)
 }
 
-// Returns an element for each line. SVG doesn't wrap text, so this goes by a wide average letter.
+// Returns an element for each line. A word that's too long for a line is drawn smaller.
 pub fn wrapped_text(text: Str, x: F64, top: F64, width: F64, size: F64) -> List<Html> {
   var lines = List<Html>()
-  for i, line in wrapping.at_spaces(
-    text,
-    width,
-    words => 0.56 * size * F64(unicode.display_width(words)),
-  ) {
+  for i, line in wrapping.at_spaces(text, width / size, width_in_ems) {
     baseline = top + size * (1.0 + F64(i) * line_spacing)
-    lines.push("<text x='{x}' y='{baseline.round()}' font-size='{size}'>{line}</text>\n")
+    fitted = min(size, width / width_in_ems(line)).to_fixed(1)
+    lines.push("<text x='{x}' y='{baseline.round()}' font-size='{fitted}'>{line}</text>\n")
   }
 
   lines
 }
+
+// The viewer chooses the font, so this goes by a wide average letter.
+fn width_in_ems(text: Str) -> F64 { 0.56 * F64(unicode.display_width(text)) }
 
 pub fn Page.svg(self) -> Text {
   height = (@bottom + margin).ceil()

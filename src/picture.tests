@@ -29,3 +29,10 @@ test "a title can't add markup" {
   svg = practice(Description { ..samples.winter_wall([]), title: "<script> & co" }, frame)
   expect svg.contains("&lt;script&gt; &amp; co")
 }
+
+test "text wraps at spaces, and a long word shrinks to fit" {
+  lines = wrapped_text("one two {"x".repeat(20)}", 0.0, 0.0, 56.0, 10.0)
+  expect lines.size == 2
+  expect lines[0].text().contains("font-size='10.0'>one two<")
+  expect lines[1].text().contains("font-size='5.0'>xx")
+}

@@ -24,7 +24,7 @@
      "left_mm": 2230, "width_mm": 120, "bottom_mm": 1650, "height_mm": 120},
     {"kind": "pipe", "name": "Hot feed to the sink", "depth_mm": 40, "water_c": 55,
      "route_mm": [[1700, 0], [1700, 650], [2300, 650], [2300, 1050]]},
-    {"kind": "pipe", "name": "Cold feed to the sink", "depth_mm": 40, "water_c": 11,
+    {"kind": "pipe", "name": "Cold feed to the sink", "depth_mm": 40, "water_c": 11.5,
      "route_mm": [[1850, 0], [1850, 450], [2460, 450], [2460, 1050]]},
     {"kind": "cable", "name": "Oven circuit", "depth_mm": 25, "amps": 16,
      "route_mm": [[0, 1250], [1080, 1250], [1080, 400]]},

@@ -25,6 +25,24 @@ END
 expect_exit 0 "$PROGRAM" wall.json -o lesson
 expect_text out 'Nothing is hidden in this wall.'
 
+examples=$(dirname "$0")/../examples
+expect_exit 0 "$PROGRAM" "$examples/from-the-street.json" -o street
+expect_text street/answers.svg '3 of 5 hidden features could be noticed.'
+
+# The features are judged on several cores, and every run has to give the same files anyway.
+expect_exit 0 "$PROGRAM" "$examples/kitchen.json" -o lesson
+expect_text out '10 of 12 hidden features could be noticed.'
+expect_exit 0 "$PROGRAM" -o again "$examples/kitchen.json"
+cmp lesson/picture.svg again/picture.svg
+cmp lesson/answers.svg again/answers.svg
+
+# Running the oven's cable into the hot pipe is refused, and leaves the last lesson as it was.
+sed 's/"depth_mm": 25/"depth_mm": 35/; s/\[1080, 400\]/&, [1700, 400]/' \
+  "$examples/kitchen.json" > clash.json
+expect_exit 1 "$PROGRAM" clash.json -o lesson
+expect_text err 'pipe "Hot feed to the sink" and cable "Oven circuit" claim the same cell'
+cmp lesson/answers.svg again/answers.svg
+
 expect_exit 2 "$PROGRAM" missing -o lesson
 expect_text err 'no such file or folder'
 

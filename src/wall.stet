@@ -48,6 +48,8 @@ spec fn clash_at(pipe: Placed, cable: Placed, spot: Spot) -> Bool {
 }
 
 pub fn Wall.new(take described: Description) -> Wall {
+  claim if succeeds { identical(result.description, old described) }
+
   refuse_repeated_names(described.features)
   hidden =
     described.features.map(feature => Placed { feature, shape: shape_of(feature, described) })

@@ -16,3 +16,19 @@
 5. The practice picture doesn't give the answers away, and never lies beside another wall's answers.
 6. The same description always makes the same picture, and the luck of the noise never changes an
    answer.
+
+## Other rules that a user would notice
+- The grid is cut along every face of every feature. So a pipe and a cable that only touch are
+  accepted, and a 1 mm overlap is refused, whatever `cell_mm` is. The first clash is the one named.
+- A pipe or a cable reaches half its diameter past each end of its route, and is cut off at the
+  wall's edge. Any other feature that sticks out of the wall is refused, as is a route that leaves it.
+- Two features can't have the same name, even in different case.
+- Where features overlap, a pipe or a cable displaces a stud, a stud displaces a gap, steel displaces
+  wood, and hotter water displaces cooler. Cables' heat adds up.
+- Features are taken out one at a time, so one that another wholly duplicates isn't noticeable.
+- A change is rounded to 0.001 °C before it's compared with the noise, and a tie isn't noticeable.
+- A change's sign is that of the spot where it's largest, so a cold stud can be listed as warming
+  the wall where it carries a hot pipe's heat.
+- `scale_c` only changes the colors, and never a verdict. Without it the scale spans at least 2 °C.
+- No heat crosses the wall's four edges. A picture from outside is mirrored left to right.
+- A refused wall changes no file. A save that fails may leave a picture with no answer sheet.

@@ -39,6 +39,13 @@ pub fn Survey.new(wall: Wall, grid: Grid) -> Survey {
     }
   }
 
+  // Nor one that the blur hides, but every other change counts.
+  claim if succeeds {
+    every answer in result.answers {
+      (answer.verdict == :noticeable) == shows(answer.effect, wall.description.camera.noise_c)
+    }
+  }
+
   settings = wall.description.camera
   lens = Lens(wall.description, grid)
   whole = heat.solve(wall.description, grid, wall.hidden)
@@ -52,10 +59,13 @@ pub fn Survey.new(wall: Wall, grid: Grid) -> Survey {
 
 spec fn exceeds(change: Degrees, noise: Degrees) -> Bool { not (-noise <= change <= noise) }
 
+spec fn shows(effect: Effect, noise: Degrees) -> Bool {
+  exceeds(effect.on_surface, noise) and exceeds(effect.after_blur, noise)
+}
+
 fn judge(effect: Effect, noise: Noise) -> Verdict {
   claim (result == :lost_in_noise) == not exceeds(effect.on_surface, noise)
-  claim (result == :noticeable)
-    == (exceeds(effect.on_surface, noise) and exceeds(effect.after_blur, noise))
+  claim (result == :noticeable) == shows(effect, noise)
 
   if effect.on_surface.abs() <= noise { return :lost_in_noise }
   if effect.after_blur.abs() <= noise { :lost_in_blur } else { :noticeable }

@@ -70,8 +70,8 @@ from the inside face. Layers go from the inside out, and are numbered from 1.
 
 The flow is steady, with no sun, drafts, moisture or reflections. Pipes and cables are square bars,
 and a gap is a closed air space. In the kitchen example, the default cells give studs, gaps and the
-loaded cable within 4% of what 5 mm cells give, but understate the heat from pipes by up to about a
-quarter. If a verdict is that close, lower `cell_mm`.
+loaded cable within 4% of what 5 mm cells give, but a pipe's effect can be off by about a
+fifth. If a verdict is that close, lower `cell_mm`.
 
 On four cores the kitchen takes a second, or with 5 mm cells (7 million of them) a minute and 2.6 GB.
 A grid of over 10 million cells is refused unless you raise `--max-cells`.

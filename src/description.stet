@@ -5,6 +5,7 @@
 import json { Json }
 import unicode
 import ./geometry { Span }
+import ./layout { depth_behind }
 import ./materials { Framing, Material }
 
 const max_mm = 100_000
@@ -124,8 +125,18 @@ pub Feature is Json { tag = :member("kind") }
 pub fn Description.thickness_mm(self) -> Int { @layers.sum(layer => layer.thickness_mm) }
 
 pub fn Description.layer_depths(self) -> List<Span> {
+  claim result.size == @layers.size
+  claim every i, depth in result {
+    depth.start == depth_behind(self, i) and depth.end == depth_behind(self, i + 1)
+  }
+
   var depths = List<Span>(), start = 0
-  for layer in @layers {
+  for at, layer in @layers {
+    invariant depths.size == at and start == depth_behind(self, at)
+    invariant every i, depth in depths {
+      depth.start == depth_behind(self, i) and depth.end == depth_behind(self, i + 1)
+    }
+
     depths.push(Span { start, end: start + layer.thickness_mm })
     start += layer.thickness_mm
   }

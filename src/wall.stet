@@ -1,7 +1,8 @@
 // Puts each feature in its place, and refuses a wall that couldn't be built.
 import unicode
-import ./description { Description, Feature, Length, Point, Position }
+import ./description { Description, Feature, Length, Point, Position, Route }
 import ./geometry { Block, Shape, Span, Spot }
+import ./layout { fills }
 
 pub type Refusal =
   | clash(pipe: Text, cable: Text, spot: Spot)
@@ -29,7 +30,13 @@ pub type Wall { pub readonly description: Description, pub readonly hidden: List
   // Nothing that the instructor described is dropped or doubled.
   claim @hidden.size == @description.features.size
   claim every i, placed in @hidden { identical(placed.feature, @description.features[i]) }
+  claim every placed in @hidden { is_shape_of(placed.shape, placed.feature, @description) }
   claim keeps_pipes_from_cables(@hidden)
+
+// The shape isn't empty, and is just where the instructor put the feature.
+pub spec fn is_shape_of(shape: Shape, feature: Feature, wall: Description) -> Bool {
+  shape.blocks.size > 0 and every spot: Spot { shape.has(spot) == fills(feature, wall, spot) }
+}
 
 // No part of the wall is in both a pipe and a cable.
 spec fn keeps_pipes_from_cables(hidden: [Placed]) -> Bool {
@@ -95,6 +102,8 @@ fn refuse_clashes(hidden: [Placed]) {
 }
 
 fn shape_of(feature: Feature, wall: Description) -> Shape {
+  claim if succeeds { is_shape_of(result, feature, wall) }
+
   site = Site { wall, name: feature.name() }
   match feature {
     :stud(stud) =>
@@ -117,6 +126,17 @@ type Site { wall: read Description, name: Str }
 
 // A rectangle that goes right through one layer.
 fn Site.patch(self, layer: Int, corner: Point, width: Length, height: Length?) -> Shape {
+  claim if succeeds { result.blocks.size > 0 }
+  claim if succeeds {
+    every spot: Spot {
+      result.has(spot)
+        == (layout.is_in_wall(@wall, spot)
+          and layout.is_in_layer(@wall, layer, spot)
+          and corner.0 <= spot.x < corner.0 + width
+          and corner.1 <= spot.y < layout.top_of(@wall, corner.1, height))
+    }
+  }
+
   if not (1 <= layer <= @wall.layers.size) { fail Refusal.no_such_layer(@name, layer) }
 
   (left, bottom) = corner
@@ -127,7 +147,15 @@ fn Site.patch(self, layer: Int, corner: Point, width: Length, height: Length?) -
 }
 
 // A bar with a square section, which follows a route.
-fn Site.run(self, route: [Point], near_side: Position, diameter: Length) -> Shape {
+fn Site.run(self, route: Route, near_side: Position, diameter: Length) -> Shape {
+  claim if succeeds { result.blocks.size > 0 }
+  claim if succeeds {
+    every spot: Spot {
+      result.has(spot)
+        == (layout.is_in_wall(@wall, spot) and layout.is_on_route(route, near_side, diameter, spot))
+    }
+  }
+
   if route.any(((x, y)) => x > @wall.width_mm or y > @wall.height_mm) {
     fail Refusal.sticks_out(@name)
   }
@@ -152,6 +180,10 @@ fn Site.span_within(self, start: Size, end: Size, limit: Int) -> Span {
 // Widens a stretch of center line to a diameter. A route may run right to the wall's edge, where
 // it's cut off.
 fn thickened(one_end: Position, other_end: Position, diameter: Length, edge: Length) -> Span {
+  claim every at: Int {
+    result.has(at) == (0 <= at < edge and layout.is_in_reach(one_end, other_end, diameter, at))
+  }
+
   start = min(one_end, other_end) - diameter / 2
   end = max(one_end, other_end) + diameter.ceil_div(2)
   Span { start: max(start, 0), end: min(end, edge) }

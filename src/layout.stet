@@ -1,0 +1,50 @@
+// What a description means, one cubic millimeter at a time, as README.md tells it to an instructor.
+// Only claims use this. It shares no arithmetic with the code that they judge, so keep it that way.
+import ./description { Description, Feature, Length, Point }
+import ./geometry { Spot }
+
+// A feature fills a spot if the instructor put it there.
+pub spec fn fills(feature: Feature, wall: Description, spot: Spot) -> Bool {
+  is_in_wall(wall, spot) and match feature {
+    :stud(stud) => is_in_layer(wall, stud.layer, spot)
+      and stud.left_mm <= spot.x < stud.left_mm + stud.width_mm
+      and stud.bottom_mm <= spot.y < top_of(wall, stud.bottom_mm, stud.height_mm)
+    :gap(gap) => is_in_layer(wall, gap.layer, spot)
+      and gap.left_mm <= spot.x < gap.left_mm + gap.width_mm
+      and gap.bottom_mm <= spot.y < top_of(wall, gap.bottom_mm, gap.height_mm)
+    :pipe(pipe) => is_on_route(pipe.route_mm, pipe.depth_mm, pipe.diameter_mm, spot)
+    :cable(cable) => is_on_route(cable.route_mm, cable.depth_mm, cable.diameter_mm, spot)
+  }
+}
+
+pub spec fn is_in_wall(wall: Description, spot: Spot) -> Bool {
+  0 <= spot.x < wall.width_mm
+    and 0 <= spot.y < wall.height_mm
+    and 0 <= spot.depth < depth_behind(wall, wall.layers.size)
+}
+
+// How deep the far side of a layer is. Behind layer 0 is the inside face.
+pub spec fn depth_behind(wall: Description, layer: Int) -> Int {
+  wall.layers[..layer.clamp(0, wall.layers.size)].sum(each => each.thickness_mm)
+}
+
+pub spec fn is_in_layer(wall: Description, layer: Int, spot: Spot) -> Bool {
+  depth_behind(wall, layer - 1) <= spot.depth < depth_behind(wall, layer)
+}
+
+pub spec fn top_of(wall: Description, bottom: Int, height: Length?) -> Int {
+  if height is some(mm) { bottom + mm } else { wall.height_mm }
+}
+
+pub spec fn is_on_route(route: [Point], near_side: Int, diameter: Int, spot: Spot) -> Bool {
+  near_side <= spot.depth < near_side + diameter and any i in 1..route.size {
+    is_in_reach(route[i - 1].0, route[i].0, diameter, spot.x)
+      and is_in_reach(route[i - 1].1, route[i].1, diameter, spot.y)
+  }
+}
+
+// The middle of the millimeter at `at` is within half a diameter of a stretch of center line. All
+// lengths are doubled, to keep them whole. Of two millimeters that tie, the higher is inside.
+pub spec fn is_in_reach(one_end: Int, other_end: Int, diameter: Int, at: Int) -> Bool {
+  2 * min(one_end, other_end) - diameter < 2 * at + 1 <= 2 * max(one_end, other_end) + diameter
+}

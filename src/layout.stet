@@ -48,3 +48,45 @@ pub spec fn is_on_route(route: [Point], near_side: Int, diameter: Int, spot: Spo
 pub spec fn is_in_reach(one_end: Int, other_end: Int, diameter: Int, at: Int) -> Bool {
   2 * min(one_end, other_end) - diameter < 2 * at + 1 <= 2 * max(one_end, other_end) + diameter
 }
+
+// A pipe and a cable both fill this spot.
+pub spec fn clash_at(pipe: Feature, cable: Feature, wall: Description, spot: Spot) -> Bool {
+  pipe is :pipe(_) and cable is :cable(_) and fills(pipe, wall, spot) and fills(cable, wall, spot)
+}
+
+pub spec fn has_no_clash(wall: Description) -> Bool {
+  every pipe in wall.features {
+    every cable in wall.features {
+      every spot: Spot { not clash_at(pipe, cable, wall, spot) }
+    }
+  }
+}
+
+// The wall has a pipe and a cable by these names, and they do meet at this spot.
+pub spec fn has_clash(wall: Description, pipe_name: Str, cable_name: Str, spot: Spot) -> Bool {
+  any pipe in wall.features {
+    any cable in wall.features {
+      clash_at(pipe, cable, wall, spot) and pipe.name() == pipe_name and cable.name() == cable_name
+    }
+  }
+}
+
+// The feature is within the wall, and in a layer that can hold it.
+pub spec fn fits(feature: Feature, wall: Description) -> Bool {
+  match feature {
+    :stud(stud) => 1 <= stud.layer <= wall.layers.size
+      and stud.left_mm + stud.width_mm <= wall.width_mm
+      and stud.bottom_mm < top_of(wall, stud.bottom_mm, stud.height_mm) <= wall.height_mm
+    :gap(gap) => 1 <= gap.layer <= wall.layers.size
+      and wall.layers[gap.layer - 1].material.is_insulation
+      and gap.left_mm + gap.width_mm <= wall.width_mm
+      and gap.bottom_mm < top_of(wall, gap.bottom_mm, gap.height_mm) <= wall.height_mm
+    :pipe(pipe) => route_fits(wall, pipe.route_mm, pipe.depth_mm + pipe.diameter_mm)
+    :cable(cable) => route_fits(wall, cable.route_mm, cable.depth_mm + cable.diameter_mm)
+  }
+}
+
+pub spec fn route_fits(wall: Description, route: [Point], far_side: Int) -> Bool {
+  far_side <= depth_behind(wall, wall.layers.size)
+    and every point in route { point.0 <= wall.width_mm and point.1 <= wall.height_mm }
+}

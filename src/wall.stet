@@ -2,7 +2,7 @@
 import unicode
 import ./description { Description, Feature, Length, Point, Position, Route }
 import ./geometry { Block, Shape, Span, Spot }
-import ./layout { fills }
+import ./layout { fills, fits }
 
 pub type Refusal =
   | clash(pipe: Text, cable: Text, spot: Spot)
@@ -31,7 +31,7 @@ pub type Wall { pub readonly description: Description, pub readonly hidden: List
   claim @hidden.size == @description.features.size
   claim every i, placed in @hidden { identical(placed.feature, @description.features[i]) }
   claim every placed in @hidden { is_shape_of(placed.shape, placed.feature, @description) }
-  claim keeps_pipes_from_cables(@hidden)
+  claim layout.has_no_clash(@description)
 
 // The shape isn't empty, and is just where the instructor put the feature.
 pub spec fn is_shape_of(shape: Shape, feature: Feature, wall: Description) -> Bool {
@@ -42,12 +42,12 @@ pub spec fn is_shape_of(shape: Shape, feature: Feature, wall: Description) -> Bo
 spec fn keeps_pipes_from_cables(hidden: [Placed]) -> Bool {
   every pipe in hidden {
     every cable in hidden {
-      every spot: Spot { not clash_at(pipe, cable, spot) }
+      every spot: Spot { not shapes_clash(pipe, cable, spot) }
     }
   }
 }
 
-spec fn clash_at(pipe: Placed, cable: Placed, spot: Spot) -> Bool {
+spec fn shapes_clash(pipe: Placed, cable: Placed, spot: Spot) -> Bool {
   pipe.feature is :pipe(_)
     and cable.feature is :cable(_)
     and pipe.shape.has(spot)
@@ -55,7 +55,20 @@ spec fn clash_at(pipe: Placed, cable: Placed, spot: Spot) -> Bool {
 }
 
 pub fn Wall.new(take described: Description) -> Wall {
-  claim if succeeds { identical(result.description, old described) }
+  spec wall = old described
+  spec is_well_formed = has_distinct_names(wall.features)
+    and every feature in wall.features { fits(feature, wall) }
+
+  claim if succeeds { identical(result.description, wall) }
+
+  // Every wall that could be built is accepted, and no other.
+  claim succeeds == (is_well_formed and layout.has_no_clash(wall))
+
+  // A clash that's reported is real, and has the names of the pipe and the cable that meet there.
+  claim if fails Refusal.clash(pipe, cable, spot) { layout.has_clash(wall, pipe, cable, spot) }
+
+  // If a clash is all that's wrong, that's the reason given.
+  claim if fails and is_well_formed { fails Refusal.clash(_, _, _) }
 
   refuse_repeated_names(described.features)
   hidden =
@@ -64,8 +77,19 @@ pub fn Wall.new(take described: Description) -> Wall {
   Wall { description: described, hidden }
 }
 
+spec fn has_distinct_names(features: [Feature]) -> Bool {
+  every i, feature in features {
+    every j in 0..i {
+      unicode.name_key(features[j].name()) != unicode.name_key(feature.name())
+    }
+  }
+}
+
 // Two rows with one name would read as one feature listed twice.
 fn refuse_repeated_names(features: [Feature]) {
+  claim succeeds == has_distinct_names(features)
+  claim never fails Refusal.clash(_, _, _)
+
   var names = Set<Text>()
   for feature in features {
     if not names.add(unicode.name_key(feature.name())) {
@@ -84,7 +108,7 @@ fn refuse_clashes(hidden: [Placed]) {
   claim if fails Refusal.clash(pipe_name, cable_name, spot) {
     any pipe in hidden {
       any cable in hidden {
-        clash_at(pipe, cable, spot)
+        shapes_clash(pipe, cable, spot)
           and pipe.feature.name() == pipe_name
           and cable.feature.name() == cable_name
       }
@@ -102,6 +126,8 @@ fn refuse_clashes(hidden: [Placed]) {
 }
 
 fn shape_of(feature: Feature, wall: Description) -> Shape {
+  claim succeeds == fits(feature, wall)
+  claim never fails Refusal.clash(_, _, _)
   claim if succeeds { is_shape_of(result, feature, wall) }
 
   site = Site { wall, name: feature.name() }

@@ -22,6 +22,14 @@ pub fn Block.has(self, spot: Spot) -> Bool {
   @x.has(spot.x) and @y.has(spot.y) and @depth.has(spot.depth)
 }
 
+pub spec fn Block.near_corner(self) -> Spot {
+  Spot { x: @x.start, y: @y.start, depth: @depth.start }
+}
+
+pub spec fn Block.far_corner(self) -> Spot {
+  Spot { x: @x.end - 1, y: @y.end - 1, depth: @depth.end - 1 }
+}
+
 fn Block.shared_spot(self, other: Block) -> Spot? {
   claim if result is some(spot) { @has(spot) and other.has(spot) }
   claim if result is none {

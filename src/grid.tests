@@ -4,8 +4,7 @@ import ./samples { Sketch }
 
 type CellSize = Int where 15 <= it <= 300
 
-expect cut([Span { start: 3, end: 4 }, Span { start: 0, end: 25 }], 10).map(cell => cell.end)
-  == [3, 4, 11, 18, 25]
+expect cut(25, [Span { start: 3, end: 4 }], 10).map(cell => cell.end) == [3, 4, 11, 18, 25]
 
 test "the cells fill the wall, and none is too long" (sketches: List<Sketch>, cell_mm: CellSize) {
   grid = Grid(

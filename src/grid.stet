@@ -1,9 +1,11 @@
 // Cuts a wall into cells. There's a cut along every face of every layer and feature, so a cell is
 // wholly inside a feature or wholly outside it, and a thin cable keeps its true size.
+part proofs/grid
+
 import ./description { Length }
 import ./geometry { Block, Shape, Span, Spot }
 import ./layout
-import ./wall { Wall }
+import ./wall { Placed, Wall }
 
 pub type Grid {
   pub readonly columns: List<Span>,
@@ -34,18 +36,22 @@ spec fn is_cut_at(cells: [Span], span: Span) -> Bool {
   }
 }
 
-pub spec fn Grid.is_cut_along(self, shape: Shape) -> Bool {
+spec fn Grid.is_cut_along(self, shape: Shape) -> Bool {
   every block in shape.blocks {
     is_cut_at(@columns, block.x) and is_cut_at(@rows, block.y) and is_cut_at(@slices, block.depth)
   }
 }
 
+// The cells fill this wall, and none is partly in one of its features.
+pub spec fn Grid.is_cut_for(self, wall: Wall) -> Bool {
+  end_of(@columns) == wall.description.width_mm
+    and end_of(@rows) == wall.description.height_mm
+    and end_of(@slices) == layout.depth_behind(wall.description, wall.description.layers.size)
+    and every placed in wall.hidden { @is_cut_along(placed.shape) }
+}
+
 pub fn Grid.new(wall: Wall) -> Grid {
-  // The cells fill the wall, and none is partly in a feature.
-  claim end_of(result.columns) == wall.description.width_mm
-  claim end_of(result.rows) == wall.description.height_mm
-  claim end_of(result.slices) == layout.depth_behind(wall.description, wall.description.layers.size)
-  claim every placed in wall.hidden { result.is_cut_along(placed.shape) }
+  claim result.is_cut_for(wall)
 
   described = wall.description
   blocks = wall.hidden.flat_map(placed => placed.shape.blocks)
@@ -124,6 +130,8 @@ pub fn Grid.cell(self, column: Int, row: Int, slice: Int) -> Int {
 }
 
 pub fn Grid.block(self, cell: Int) -> Block {
+  claim if @has_cell(cell) { result == @block_of(cell) }
+
   Block {
     x: @columns[cell % @columns.size],
     y: @rows[cell / @columns.size % @rows.size],
@@ -131,17 +139,31 @@ pub fn Grid.block(self, cell: Int) -> Block {
   }
 }
 
+// A cell is counted as in a block if its near corner is.
+spec fn Grid.starts_in(self, cell: Int, block: Block) -> Bool {
+  @has_cell(cell)
+    and block.x.has(@columns[@column_of(cell)].start)
+    and block.y.has(@rows[@row_of(cell)].start)
+    and block.depth.has(@slices[@slice_of(cell)].start)
+}
+
+pub spec fn Grid.is_cell_of(self, cell: Int, shape: Shape) -> Bool {
+  any block in shape.blocks { @starts_in(cell, block) }
+}
+
 // Lists each of a shape's cells once.
 pub fn Grid.cells_in(self, shape: Shape) -> List<Int> {
+  claim every cell: Int { result.has(cell) == @is_cell_of(cell, shape) }
+
+  claim every i in 1..result.size { result[i - 1] < result[i] }
+
   var cells = List<Int>()
-  for block in shape.blocks {
-    for slice in first_from(@slices, block.depth.start)..first_from(@slices, block.depth.end) {
-      for row in first_from(@rows, block.y.start)..first_from(@rows, block.y.end) {
-        for column in first_from(@columns, block.x.start)..first_from(@columns, block.x.end) {
-          cells.push(@cell(column, row, slice))
-        }
-      }
+  for at, block in shape.blocks {
+    invariant every cell: Int {
+      cells.has(cell) == any done in shape.blocks[..at] { @starts_in(cell, done) }
     }
+
+    cells.append(@cells_in_block(block))
   }
 
   cells.sort()
@@ -149,4 +171,87 @@ pub fn Grid.cells_in(self, shape: Shape) -> List<Int> {
   cells
 }
 
-fn first_from(cells: [Span], mark: Int) -> Int { cells.partition_point(cell => cell.start < mark) }
+fn Grid.cells_in_block(self, block: Block) -> List<Int> {
+  claim every cell: Int { result.has(cell) == @starts_in(cell, block) }
+
+  (columns, rows, slices) =
+    (indexes_in(@columns, block.x), indexes_in(@rows, block.y), indexes_in(@slices, block.depth))
+  var cells = List<Int>()
+  for slice in slices.0..slices.1 {
+    invariant every cell: Int {
+      cells.has(cell) == (@starts_in(cell, block) and @slice_of(cell) < slice)
+    }
+
+    for row in rows.0..rows.1 {
+      invariant every cell: Int {
+        cells.has(cell) == (@starts_in(cell, block) and @is_before(cell, columns.0, row, slice))
+      }
+
+      for column in columns.0..columns.1 {
+        invariant every cell: Int {
+          cells.has(cell) == (@starts_in(cell, block) and @is_before(cell, column, row, slice))
+        }
+
+        proof numbering(self, column, row, slice)
+        cells.push(@cell(column, row, slice))
+      }
+    }
+  }
+
+  cells
+}
+
+// Returns the range of the cells that start within a span.
+fn indexes_in(cells: [Span], span: Span) -> (Int, Int) {
+  proved require is_tiling(cells)
+  claim 0 <= result.0 <= result.1 <= cells.size
+  claim every i, cell in cells { span.has(cell.start) == (result.0 <= i < result.1) }
+
+  (
+    cells.partition_point(cell => cell.start < span.start),
+    cells.partition_point(cell => cell.start < span.end),
+  )
+}
+
+// A feature's cells hold just the spots where the instructor put it: no more and no fewer.
+pub proof fn cells_are_as_described(wall: Wall, grid: Grid, placed: Placed, cell: Int, spot: Spot) {
+  require grid.is_cut_for(wall), any each in wall.hidden { identical(each, placed) }
+  require grid.has_cell(cell), grid.block_of(cell).has(spot)
+  claim grid.is_cell_of(cell, placed.shape) == layout.fills(placed.feature, wall.description, spot)
+
+  prove every block in placed.shape.blocks { grid.starts_in(cell, block) == block.has(spot) }
+  prove grid.is_cell_of(cell, placed.shape) == placed.shape.has(spot)
+}
+
+// So no feature can slip between the cells.
+pub proof fn every_spot_has_a_cell(wall: Wall, grid: Grid, spot: Spot) {
+  require grid.is_cut_for(wall), layout.is_in_wall(wall.description, spot)
+  claim any cell in 0..grid.columns.size * grid.rows.size * grid.slices.size {
+    grid.block_of(cell).has(spot)
+  }
+
+  column = index_at(grid.columns, spot.x)
+  row = index_at(grid.rows, spot.y)
+  slice = index_at(grid.slices, spot.depth)
+  numbering(grid, column, row, slice)
+  cell = (slice * grid.rows.size + row) * grid.columns.size + column
+  prove 0 <= cell < grid.columns.size * grid.rows.size * grid.slices.size
+  prove grid.has_cell(cell)
+    and grid.column_of(cell) == column
+    and grid.row_of(cell) == row
+    and grid.slice_of(cell) == slice
+  prove grid.block_of(cell).has(spot)
+}
+
+// A pipe and a cable never share a cell, whatever the grid.
+pub proof fn no_cell_is_shared(wall: Wall, grid: Grid, pipe: Placed, cable: Placed, cell: Int) {
+  require pipe.feature is :pipe(_), any each in wall.hidden { identical(each, pipe) }
+  require cable.feature is :cable(_), any each in wall.hidden { identical(each, cable) }
+  claim not (grid.is_cell_of(cell, pipe.shape) and grid.is_cell_of(cell, cable.shape))
+
+  if grid.has_cell(cell) {
+    corner = grid.block_of(cell).near_corner()
+    prove not layout.clash_at(pipe.feature, cable.feature, wall.description, corner)
+    prove not (pipe.shape.has(corner) and cable.shape.has(corner))
+  }
+}

@@ -148,6 +148,8 @@ spec fn Grid.starts_in(self, cell: Int, block: Block) -> Bool {
 }
 
 pub spec fn Grid.is_cell_of(self, cell: Int, shape: Shape) -> Bool {
+  claim result == (@has_cell(cell) and shape.has(@block_of(cell).near_corner()))
+
   any block in shape.blocks { @starts_in(cell, block) }
 }
 

@@ -37,6 +37,8 @@ pub fn solve(
   present: [Placed],
   take guess: List<F64>? = none,
 ) -> Temperatures {
+  proved require wall.keeps_pipes_from_cables(present)
+
   model = Model(described, grid, present)
   cells = model.network().solve(guess else List.filled(grid.cell_count(), described.inside_c))
   Temperatures {
@@ -56,6 +58,22 @@ type Model {
 }
 
 fn Model.new(described: Description, grid: Grid, present: [Placed]) -> Model {
+  proved require wall.keeps_pipes_from_cables(present)
+
+  // The water is in just the pipes' cells and the current in just the cables', and no cell has
+  // both.
+  claim every cell: Int {
+    result.water_celsius.has(cell) == has_pipe(grid, present, cell)
+  }
+
+  claim every cell: Int {
+    result.cable_watts.has(cell) == has_cable(grid, present, cell)
+  }
+
+  claim every cell: Int {
+    not (result.water_celsius.has(cell) and result.cable_watts.has(cell))
+  }
+
   var model = Model { described, grid }
   depths = described.layer_depths()
   for slice in grid.slices {
@@ -66,9 +84,45 @@ fn Model.new(described: Description, grid: Grid, present: [Placed]) -> Model {
     )
   }
 
-  for placed in present.sorted_by(placed => precedence(placed.feature)) { model.install(placed) }
+  in_order = present.sorted_by(placed => precedence(placed.feature))
+  for at, placed in in_order {
+    invariant identical(model.grid, grid)
+    invariant every cell: Int {
+      model.water_celsius.has(cell) == has_pipe(grid, in_order[..at], cell)
+    }
+
+    invariant every cell: Int {
+      model.cable_watts.has(cell) == has_cable(grid, in_order[..at], cell)
+    }
+
+    model.install(placed)
+  }
+
+  prove every cell: Int {
+    not (has_pipe(grid, present, cell) and has_cable(grid, present, cell))
+  } by {
+    prove every pipe in present {
+      every cable in present {
+        if pipe.feature is :pipe(_) and cable.feature is :cable(_) {
+          not (grid.is_cell_of(cell, pipe.shape) and grid.is_cell_of(cell, cable.shape))
+        }
+      }
+    }
+  }
 
   model
+}
+
+spec fn has_pipe(grid: Grid, present: [Placed], cell: Int) -> Bool {
+  any placed in present {
+    placed.feature is :pipe(_) and grid.is_cell_of(cell, placed.shape)
+  }
+}
+
+spec fn has_cable(grid: Grid, present: [Placed], cell: Int) -> Bool {
+  any placed in present {
+    placed.feature is :cable(_) and grid.is_cell_of(cell, placed.shape)
+  }
 }
 
 // Where features overlap, the greater one fills the cell, in whatever order they were listed. So a
@@ -83,6 +137,19 @@ fn precedence(feature: Feature) -> (Int, F64) {
 }
 
 fn Model.install(edit self, placed: Placed) {
+  claim identical(@grid, old @grid)
+  claim every cell: Int {
+    @water_celsius.has(cell)
+      == ((old @water_celsius).has(cell)
+        or (placed.feature is :pipe(_) and @grid.is_cell_of(cell, placed.shape)))
+  }
+
+  claim every cell: Int {
+    @cable_watts.has(cell)
+      == ((old @cable_watts).has(cell)
+        or (placed.feature is :cable(_) and @grid.is_cell_of(cell, placed.shape)))
+  }
+
   cells = @grid.cells_in(placed.shape)
   conductivity = match placed.feature {
     :gap(gap) =>

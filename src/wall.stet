@@ -31,7 +31,7 @@ pub type Wall { pub readonly description: Description, pub readonly hidden: List
   claim @hidden.size == @description.features.size
   claim every i, placed in @hidden { identical(placed.feature, @description.features[i]) }
   claim every placed in @hidden { is_shape_of(placed.shape, placed.feature, @description) }
-  claim layout.has_no_clash(@description)
+  claim layout.has_no_clash(@description) and keeps_pipes_from_cables(@hidden)
 
 // The shape isn't empty, and is just where the instructor put the feature.
 pub spec fn is_shape_of(shape: Shape, feature: Feature, wall: Description) -> Bool {
@@ -39,7 +39,7 @@ pub spec fn is_shape_of(shape: Shape, feature: Feature, wall: Description) -> Bo
 }
 
 // No part of the wall is in both a pipe and a cable.
-spec fn keeps_pipes_from_cables(hidden: [Placed]) -> Bool {
+pub spec fn keeps_pipes_from_cables(hidden: [Placed]) -> Bool {
   every pipe in hidden {
     every cable in hidden {
       every spot: Spot { not shapes_clash(pipe, cable, spot) }

@@ -28,20 +28,44 @@ test "a gap's effect on each face matches a sum done by hand" {
   expect survey.answers[0].effect == Effect { on_surface: change, after_blur: change }
 }
 
-test "an effect is what deleting the feature from the description does to the picture" {
-  features = [samples.stud("Stud", 20), samples.gap("Gap", 40, 60), samples.pipe("Pipe", 150, 30)]
-  gone = each(0..3)
+fn face_seen(described: Description) -> List<F64> {
+  built = Wall(described)
+  celsius = heat.solve(described, Grid(built), built.hidden)
+  if described.camera.side == :inside { celsius.inside_face } else { celsius.outside_face }
+}
+
+fn peak_change(before: [F64], after: [F64]) -> Degrees? {
+  var peak = 0.0
+  for at, celsius in before {
+    if (celsius - after[at]).abs() > peak.abs() { peak = celsius - after[at] }
+  }
+
+  Degrees.from_float(peak, :half_even)
+}
+
+test "an effect is what deleting the feature from the description does to the surface and picture" {
+  features = [
+    samples.stud("Stud", 20),
+    samples.gap("Gap", 40, 60),
+    samples.pipe("Pipe", 150, 30),
+    samples.cable("Cable", 0, 15),
+  ]
+
+  gone = each(0..4)
 
   // Cells of 1 mm make the same grid with or without the feature, and a low wall keeps that quick.
   var described = Description { ..winter_wall(features), cell_mm: 1, height_mm: 1 }
   described.camera.noise_c = 0
+  described.camera.side = each(Side.all)
   if edit described.features[2] is :pipe(pipe) { pipe.route_mm = [(150, 0), (150, 1)] }
+  if edit described.features[3] is :cable(cable) { cable.route_mm = [(115, 0), (115, 1)] }
 
-  before = surveyed(described)
+  (before, face_before) = (surveyed(described), face_seen(described))
   _ = described.features.remove(gone)
-  after = surveyed(described).picture.celsius
-  change = List.filled_by(after.size, at => before.picture.celsius[at] - after[at])
-  expect before.answers[gone].effect.after_blur == largest(change)
+  effect = before.answers[gone].effect
+  expect effect.on_surface == peak_change(face_before, face_seen(described))
+  expect effect.after_blur
+    == peak_change(before.picture.celsius, surveyed(described).picture.celsius)
 }
 
 test "a loaded cable shows, and a nearly idle one deep in the wall doesn't" {

@@ -1,5 +1,7 @@
+import arrays
 import math { pi }
-import ./description { Layer, Pipe, Stud }
+import ./description { Gap, Layer, Pipe, Stud }
+import ./geometry { Spot }
 import ./samples { Sketch, winter_wall }
 import ./wall { Wall }
 
@@ -49,6 +51,113 @@ test "a gap leaves an air space" {
 test "a stud stands in a gap" {
   stud = Stud { name: "Stud", layer: 2, left_mm: 0, width_mm: 200 }
   expect_layered(winter_wall([:stud(stud), samples.gap("Gap", 0, 200)]), 0.06 / 0.13)
+}
+
+test "a gap is as deep as its own layer" {
+  var described = winter_wall([])
+  described.layers = [
+    Layer { material: :cellulose, thickness_mm: 5 },
+    Layer { material: :fiberglass, thickness_mm: 60 },
+  ]
+
+  described.features = [:gap(Gap { name: "Gap", layer: 1, left_mm: 0, width_mm: 200 })]
+  flux = 25.0 / (0.13 + 1.0 / (0.025 / 0.005 + 4.2) + 0.06 / 0.04 + 0.04)
+  expect solved(described).1.inside_face.all(face => is_near(face, 20.0 - flux * 0.13))
+}
+
+test "steel displaces wood, whichever is listed first" {
+  wood = Stud { name: "Wood", layer: 2, left_mm: 0, width_mm: 200 }
+  studs: List<Feature> = [:stud(wood), :stud(Stud { ..wood, name: "Steel", material: :steel })]
+  expect_layered(winter_wall(each(studs, studs.reversed())), 0.06 / 1.05)
+}
+
+test "hotter water displaces cooler, whichever is listed first" {
+  hot = Pipe { name: "Hot", route_mm: [(100, 0), (100, 200)], depth_mm: 20, water_c: 60.0 }
+  pipes: List<Feature> = [:pipe(hot), :pipe(Pipe { ..hot, name: "Cool", water_c: 10.0 })]
+  (_, both) = solved(winter_wall(each(pipes, pipes.reversed())))
+  (_, alone) = solved(winter_wall([:pipe(hot)]))
+  for cell, celsius in both.cells { expect is_near(celsius, alone.cells[cell]) }
+}
+
+// A plain model of one cell of a sketched wall, from NOTES.md. It shares no code with Model.
+type PlainCell { meters: [F64; 3], conductivity: F64, water_c: F64? = none, watts: F64 = 0.0 }
+
+fn PlainCell.volume(self) -> F64 { @meters[0] * @meters[1] * @meters[2] }
+fn PlainCell.to_side(self, axis: Int) -> F64 { @meters[axis] / 2.0 / @conductivity }
+
+fn plain_cells(built: Wall, cut: Grid) -> List<PlainCell> {
+  var cells = List<PlainCell>(), corners = List<Spot>()
+  for depth in cut.slices {
+    for y in cut.rows {
+      for x in cut.columns {
+        corner = Spot { x: x.start, y: y.start, depth: depth.start }
+        here = built.hidden.filter(placed => placed.shape.has(corner)).map(placed => placed.feature)
+        corners.push(corner)
+        cells.push(PlainCell {
+          meters: arrays.map([x, y, depth], span => F64(span.end - span.start) / 1000.0),
+          conductivity: plain_conductivity(here, depth.start),
+          water_c: here
+            .filter_map(feature => if feature is :pipe(pipe) { pipe.water_c } else { none })
+            .max_by(celsius => celsius),
+        })
+      }
+    }
+  }
+
+  // A cable's heat is spread evenly through it.
+  for placed in built.hidden {
+    :cable(cable) = placed.feature else continue
+    length = F64(260 - cable.route_mm[1].1) / 1000.0
+    watts = cable.amps * cable.amps * 0.0172 * 2.0 * length / 2.5
+    own = List.filled_by(cells.size, at => at).filter(at => placed.shape.has(corners[at]))
+    whole = own.sum(at => cells[at].volume())
+    for at in own { cells[at].watts += watts * cells[at].volume() / whole }
+  }
+
+  cells
+}
+
+fn plain_conductivity(here: [Feature], depth_mm: Int) -> F64 {
+  if here.any(feature => feature is :pipe(_)) { return 380.0 }
+  if here.any(feature => feature is :cable(_)) { return 0.19 }
+  if here.any(feature => feature is :stud(Stud { material: :steel, .. })) { return 1.05 }
+  if here.any(feature => feature is :stud(_)) { return 0.13 }
+  if here.any(feature => feature is :gap(_)) { return 0.06 * (1.25 + 4.2) }
+  if depth_mm < 12 { 0.25 } else if depth_mm < 72 { 0.04 } else { 0.13 }
+}
+
+type FewSketches = List<Sketch> where it.size <= 10
+
+test "every cell of a crowded wall is as hot as its water, or loses what it gains" (
+  sketches: FewSketches,
+) {
+  described = Description { ..samples.sketched_wall(samples.buildable(sketches)), cell_mm: 60 }
+  (cut, Temperatures { cells: celsius, .. }) = solved(described)
+  cells = plain_cells(Wall(described), cut)
+  counts = [cut.columns.size, cut.rows.size, cut.slices.size]
+  strides = [1, counts[0], counts[0] * counts[1]]
+  for at, cell in cells {
+    if cell.water_c is some(water_c) {
+      expect is_near(celsius[at], water_c)
+      continue
+    }
+
+    var gained = cell.watts
+    for axis in 0..3 {
+      area = cell.volume() / cell.meters[axis]
+      for (step, film, air_c) in [(-1, 0.13, 20.0), (1, 0.04, -5.0)] {
+        if 0 <= at / strides[axis] % counts[axis] + step < counts[axis] {
+          other = at + step * strides[axis]
+          resistance = cell.to_side(axis) + cells[other].to_side(axis)
+          gained += area * (celsius[other] - celsius[at]) / resistance
+        } else if axis == 2 {
+          gained += area * (air_c - celsius[at]) / (cell.to_side(axis) + film)
+        }
+      }
+    }
+
+    expect gained.abs() < 1.0e-8
+  }
 }
 
 test "the heat that leaves the wall is what its cables make" (sketches: List<Sketch>) {

@@ -1,5 +1,6 @@
 // Small walls and features that several modules' tests share.
 import ./description { Cable, Description, Feature, Gap, Layer, Pipe, Point, Stud }
+import ./wall { Wall }
 
 // A 200 mm square of a framed wall in winter. Its insulation is from 12 to 72 mm deep.
 pub fn winter_wall(features: [Feature]) -> Description {
@@ -60,4 +61,15 @@ pub fn sketched_wall(sketches: [Sketch]) -> Description {
   }
 
   winter_wall(features)
+}
+
+// Leaves out each sketch that clashes with an earlier one, so that crowded walls get tested too.
+pub fn buildable(sketches: [Sketch]) -> List<Sketch> {
+  var kept = List<Sketch>()
+  for sketch in sketches {
+    _ = Wall(sketched_wall(kept + [sketch])) catch :clash(_, _, _) { continue }
+    kept.push(sketch)
+  }
+
+  kept
 }

@@ -1,6 +1,8 @@
-import ./description { Side }
+import ./camera { Frame }
+import ./description { Degrees, Side }
 import ./grid { Grid }
-import ./samples { Sketch }
+import ./samples { Sketch, between }
+import ./survey { Effect }
 import ./wall { Wall }
 
 fn surveyed(described: Description) -> Survey {
@@ -24,6 +26,124 @@ test "both sheets have every feature exactly once, with its own verdict" (sketch
     expect text.lines().any(row => row.contains(name) and row.ends_with(verdict))
     expect svg.split_text("</g>").any(row => row.contains(escaped) and row.contains(">{verdict}<"))
   }
+}
+
+// A survey with made-up answers, which all differ, so that a mix-up between two of them shows.
+fn made_up_survey(described: Description, verdicts: [Verdict]) -> Survey {
+  hidden = Wall(described).hidden
+  Survey {
+    picture: Frame { width: 1, height: 1, celsius: [20.0] },
+    answers: List.filled_by(hidden.size, i => Answer {
+      placed: hidden[i],
+      effect: Effect { on_surface: Degrees.units(101 + i), after_blur: Degrees.units(-201 - i) },
+      verdict: verdicts[i % verdicts.size],
+    }),
+  }
+}
+
+// A sketch's route, or its corners, in millimeters.
+fn line_of(sketch: Sketch) -> List<(Int, Int)> {
+  (x, y) = (35 * sketch.x, 35 * sketch.y)
+  match sketch.kind {
+    :pipe | :cable => [(x, 200), (x, y), (x + 60, y)]
+    :stud => [(x, y), (x + 38, y), (x + 38, 200), (x, 200), (x, y)]
+    :gap => [(x, y), (x + 60, y), (x + 60, y + 60), (x, y + 60), (x, y)]
+  }
+}
+
+fn number(text: Str) -> F64 { text.to_float() else panic("not a number: {text}") }
+
+fn dot(text: Str, separator: Str) -> Dot {
+  (x, y) = text.cut_text(separator)
+  Dot { x: number(x), y: number(y else "") }
+}
+
+// Reads where the photo is from the page itself.
+fn photo_area(svg: Str) -> Area {
+  photo = between(svg, "<svg x=", ">")[0]
+  [left, top, width, height, ..] = between("x={photo}", `="`, `"`) else panic("no photo")
+  Area { left: number(left), top: number(top), width: number(width), height: number(height) }
+}
+
+// Every leg is level or plumb. A badge is drawn at the nearest whole unit.
+fn is_on_line(at: Dot, line: [Dot]) -> Bool {
+  List.filled_by(line.size - 1, i => (line[i], line[i + 1])).any(((a, b)) => {
+    min(a.x, b.x) - 0.6 <= at.x <= max(a.x, b.x) + 0.6
+      and min(a.y, b.y) - 0.6 <= at.y <= max(a.y, b.y) + 0.6
+  })
+}
+
+test "each feature is traced where it was described, with its own number on that line" (
+  drawn: FewSketches,
+  side: Side,
+) {
+  sketches = samples.buildable(drawn)
+  var described = Description { ..samples.sketched_wall(sketches), width_mm: 300 }
+  described.camera.side = side
+  svg = draw(described, made_up_survey(described, Verdict.all))
+  (photo, tracings) = (photo_area(svg), between(svg, `<g fill="none"`, "</g>"))
+  badges = between(svg, `<g transform="translate(`, "</g>")
+  expect (photo.width / photo.height - 1.5).abs() < 1.0e-9
+  expect tracings.size == sketches.size
+  for i, sketch in sketches {
+    line = line_of(sketch).map(((x, y)) => Dot {
+      x: photo.left + photo.width * F64(if side == :inside { x } else { 300 - x }) / 300.0,
+      y: photo.top + photo.height * F64(200 - y) / 200.0,
+    })
+
+    strokes = between(tracings[i], `points="`, `"`)
+    expect strokes.size == 2 and strokes[0] == strokes[1]  // A line and its dark edge.
+    traced = strokes[1].split(' ').map(point => dot(point, ","))
+    expect traced.size == line.size
+    for at, corner in line { expect traced[at].distance(corner) < 0.1 }
+
+    expect badges[i].contains(">{i + 1}</text>")
+    expect is_on_line(dot(badges[i].cut(')').0, " "), line)
+  }
+}
+
+test "just the noticeable features are solid and green, and the rest are dashed and white" (
+  drawn: FewSketches,
+  verdicts: [Verdict; 4],
+) {
+  described = samples.sketched_wall(samples.buildable(drawn))
+  found = made_up_survey(described, verdicts)
+  svg = draw(described, found)
+  (tracings, fills) = (between(svg, `<g fill="none"`, "</g>"), between(svg, "<circle", "/>"))
+  for i, answer in found.answers {
+    (dashes, color) = if answer.verdict == :noticeable {
+      ("none", "#5ff5d2")
+    } else {
+      ("6 5", "#ffffff")
+    }
+
+    expect between(tracings[i], `stroke-dasharray="`, `"`) == [dashes]
+    expect between(tracings[i], ` stroke="`, `"`) == ["#000", color]
+    for badge in [fills[i], fills[found.answers.size + i]] {
+      expect between(badge, `fill="`, `"`) == [color]
+    }
+  }
+}
+
+test "the table has each feature's own numbers, under the right headings" {
+  described = samples.winter_wall([
+    samples.cable("Oven", 50, 40),
+    samples.stud("Post", 0),
+    samples.pipe("Riser", 100, 20),
+    samples.gap("Hole", 150, 50),
+  ])
+
+  svg = draw(described, made_up_survey(described, Verdict.all))
+  rows = between(svg, "<g font-weight=", "</g>").map(row => between(row, "'>", "<").join("|"))
+  expect rows == [
+    "No.|Feature|What it is|Surface °C|Blurred °C|Verdict",
+    "|Oven|16 A cable, 40 mm deep|+0.101|-0.201|noticeable",
+    "|Post|wood stud in layer 2|+0.102|-0.202|lost in blur",
+    "|Riser|60 °C pipe, 20 mm deep|+0.103|-0.203|lost in noise",
+    "|Hole|no insulation in layer 2|+0.104|-0.204|noticeable",
+  ]
+  expect between(svg, `text-anchor="middle">`, "<")[4..] == ["1", "2", "3", "4"]
+  expect svg.contains(">2 of 4 hidden features could be noticed.<")
 }
 
 test "a pipe is traced where the picture is hottest, from either side" {

@@ -73,3 +73,8 @@ pub fn buildable(sketches: [Sketch]) -> List<Sketch> {
 
   kept
 }
+
+// Returns each stretch of text that follows an `open`, as far as the next `close`.
+pub fn between(text: Str, open: Str, close: Str) -> List<Text> {
+  text.split_text(open).list()[1..].map(rest => "{rest.cut_text(close).0}")
+}

@@ -35,9 +35,26 @@ fn read_wall(file: Path) -> Wall {
   Wall(described) catch e { fail Failure(:refused, e.message()) }
 }
 
+fn picture_in(folder: Path) -> Path { "{folder}/picture.svg" }
+fn answers_in(folder: Path) -> Path { "{folder}/answers.svg" }
+
 fn save(folder: Path, wall_file: Path, practice: Str, answers: Str) {
-  picture_file: Path = "{folder}/picture.svg"
-  answers_file: Path = "{folder}/answers.svg"
+  // The old answers are gone before the picture changes, and the new ones only come after it.
+  claim before io.remove(_, _) { io.lock returned _ }
+  claim before io.save(file, contents, _) {
+    io.remove(answers_in(folder), true) returned _
+      and if io.save called {
+        io.save(picture_in(folder), practice, true) returned _
+          and file == answers_in(folder)
+          and contents == answers
+      } else {
+        file == picture_in(folder) and contents == practice
+      }
+  }
+
+  claim if succeeds { io.save(answers_in(folder), answers, true) returned _ }
+
+  (picture_file, answers_file) = (picture_in(folder), answers_in(folder))
   if [picture_file, answers_file].any(file => io.is_same_file(wall_file, file)) {
     fail Failure(:refused, "the output would overwrite the description")
   }
@@ -52,6 +69,33 @@ fn save(folder: Path, wall_file: Path, practice: Str, answers: Str) {
 }
 
 fn run(options: Options) {
+  // Both pages, and what's printed, come from one survey of the wall that was read.
+  claim Survey.new.calls.size <= 1
+  claim before Survey.new(surveyed, _) {
+    last Wall.new returned built and identical(surveyed, built)
+  }
+
+  claim before picture.practice(_, frame) {
+    last Survey.new returned found and identical(frame, found.picture)
+  }
+
+  claim before answer_page.draw(_, drawn) {
+    last Survey.new returned found and identical(drawn, found)
+  }
+
+  claim before sheet.as_text(_, listed) {
+    last Survey.new returned found and identical(listed, found.answers)
+  }
+
+  // Files only change once the wall is accepted, and each page is saved as it was drawn.
+  claim never uses files except [io.read, save]
+  claim before save(_, _, practice, answers) {
+    last picture.practice returned practice_page
+      and practice == practice_page
+      and last answer_page.draw returned answer_sheet
+      and answers == answer_sheet
+  }
+
   built = read_wall(options.wall.path())
   cells = Grid(built)
   if cells.cell_count() > options.max_cells {

@@ -1,5 +1,8 @@
 // These tests run the real main on a simulated machine.
 import server/scenarios { CommandResult, check_concurrent, read_file, run_command, write_file }
+import ./camera
+import ./heat
+import ./samples
 
 const hall = `
   {"title": "Hall", "width_mm": 200, "height_mm": 100, "cell_mm": 50,
@@ -46,6 +49,24 @@ test "saves the picture and the answer sheet, and prints the answers" with scena
     expect read_file("out/picture.svg") is some(svg)
       and svg.contains(">Hall<")
       and not svg.contains("Riser")
+  })
+}
+
+// The pixels and their scale, as a page has them.
+fn photo_in(file: Str) -> Text {
+  svg = read_file(file) else panic("{file} wasn't saved")
+  samples.between(svg, "<svg x=", "The wall is")[0]
+}
+
+test "both pages show one picture, which has the camera's noise just once" with scenarios {
+  built = Wall(description.parse(hall))
+  (described, cells) = (built.description, Grid(built))
+  face = heat.solve(described, cells, built.hidden).inside_face
+  recorded = camera.Lens(described, cells).view(face).with_noise(described.camera)
+  with_hall(() => {
+    expect run_command("wall.json -o out").exit_code == 0
+    expect read_file("out/picture.svg") == picture.practice(described, recorded)
+    expect photo_in("out/answers.svg") == photo_in("out/picture.svg")
   })
 }
 

@@ -122,7 +122,9 @@ fn cut(edge: Size, spans: [Span], longest: Length) -> List<Span> {
 }
 
 pub fn Grid.slice_size(self) -> Size { @columns.size * @rows.size }
-pub fn Grid.cell_count(self) -> Size { @slice_size() * @slices.size }
+
+// It isn't a Size, since a grid that's about to be refused can have more cells than any list.
+pub fn Grid.cell_count(self) -> Int { @slice_size() * @slices.size }
 
 // Cells are numbered as a Network's are.
 pub fn Grid.cell(self, column: Int, row: Int, slice: Int) -> Int {

@@ -99,6 +99,16 @@ test "refuses a grid that's larger than it was told to allow" with scenarios {
   })
 }
 
+test "refuses a grid whose cells are too many to number" with scenarios {
+  with_hall(() => {
+    layers = List.filled(73, `{"material": "brick", "thickness_mm": 100000}`).join(", ")
+    size = `"width_mm": 100000, "height_mm": 100000, "cell_mm": 1, "inside_c": 20, "outside_c": 0`
+    write_file("wall.json", "\{{size}, \"layers\": [{layers}]}")
+    expect run_command("wall.json -o out")
+      == refused("the grid needs 73,000,000,000,000,000 cells, so raise cell_mm or --max-cells")
+  })
+}
+
 test "never writes over the description" with scenarios {
   with_hall(() => {
     write_file("picture.svg", hall)

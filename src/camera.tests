@@ -24,6 +24,13 @@ test "an even wall looks even, right to its edges" (pixels: FewPixels, blur_mm: 
   expect frame.celsius.all(pixel => (pixel - 18.0).abs() < 1.0e-9)
 }
 
+test "the pixels are counted along the longer edge, if that's the height too" {
+  described = Description { ..samples.winter_wall([]), width_mm: 50 }
+  cells = Grid(Wall(described))
+  frame = Lens(described, cells).view(List.filled(cells.slice_size(), 18.0))
+  expect (frame.width, frame.height) == (5, 20)
+}
+
 test "a steady slope shows no steps" {
   frame = view_of(Camera { pixels: 100, blur_mm: 0 }, (x, _) => x)
   for x in 5..95 { expect (frame.celsius[x] - F64(2 * x + 1)).abs() < 1.0e-9 }

@@ -1,4 +1,5 @@
-import ./samples { Sketch }
+import ./description { Side }
+import ./samples { Sketch, between }
 
 const frame = Frame { width: 2, height: 2, celsius: [10.0, 30.0, 10.0, 10.0] }
 
@@ -8,6 +9,49 @@ test "each pixel is drawn once, in its temperature's color" {
   expect svg.contains("<path stroke='{palette.color(255)}' d='M1 0h1'/>")
   expect svg.count("h1") == 4
   expect svg.contains(">10 °C<") and svg.contains(">30 °C<")
+}
+
+test "a picture that isn't square keeps its rows, and fits on the page" {
+  (width_mm, height_mm, size) = each(
+    (300, 200, `width="940" height="626.6666666666666"`),
+    (200, 400, `width="380" height="760"`),
+  )
+
+  wide = Frame { width: 3, height: 2, celsius: [10.0, 10.0, 30.0, 30.0, 10.0, 10.0] }
+  svg = practice(Description { ..samples.winter_wall([]), width_mm, height_mm }, wide)
+  expect svg.contains("<path stroke='{palette.color(255)}' d='M2 0h1M0 1h1'/>")
+  expect svg.contains(`viewBox="0 -0.5 3 2"`) and svg.contains(size)
+}
+
+test "a pixel's color can be read off the scale bar" {
+  bar = Area { left: 0.0, top: 100.0, width: 16.0, height: 200.0 }
+  svg = scale_bar(Scale { low: 10.0, high: 30.0 }, bar).text()
+
+  // The colors run from the coldest at the bottom to the hottest at the top.
+  expect svg.contains(`x1="0" y1="1" x2="0" y2="0"`)
+  (offsets, colors) = (between(svg, "offset='", "'"), between(svg, "stop-color='", "'"))
+  expect offsets.first() == "0.000" and offsets.last() == "1.000"
+  for i, offset in offsets {
+    shade = (255.0 * (offset.to_float() else panic("no offset"))).round().to_int_clamped(0, 255)
+    expect colors[i] == "{palette.color(shade)}"
+  }
+
+  // So do the labels.
+  expect between(svg, `font-size="13">`, " °C") == List.filled_by(11, i => "{10 + 2 * i}")
+  expect between(svg, `d="M16 `, "h5") == List.filled_by(11, i => "{300 - 20 * i}")
+  expect between(svg, `<text x="24" y="`, `"`) == List.filled_by(11, i => "{304 - 20 * i}")
+}
+
+test "the trainee is told just what an inspector would know on the spot" {
+  var described = Description { ..samples.winter_wall([samples.stud("Post", 0)]), width_mm: 300 }
+  described.camera.side = each(Side.all)
+  expect between(practice(described, frame), "<text x='", "</text>")
+      .map(line => "{line.cut('>').1 else ""}")
+    == [
+      "Practice wall",
+      "Seen from {described.camera.side.name}. Air 20 °C inside, -5 °C outside. Camera noise 0.050 °C, blur 10 mm.",
+      "The wall is 300 mm wide and 200 mm high.",
+    ]
 }
 
 test "an instructor's own scale is used, and what's beyond it gets an end's color" {

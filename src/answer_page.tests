@@ -1,5 +1,5 @@
 import ./camera { Frame }
-import ./description { Degrees, Side }
+import ./description { Degrees, Side, Stud }
 import ./grid { Grid }
 import ./samples { Sketch, between }
 import ./survey { Effect }
@@ -146,6 +146,31 @@ test "the table has each feature's own numbers, under the right headings" {
   expect svg.contains(">2 of 4 hidden features could be noticed.<")
 }
 
+test "the sheet gives the layers, a stud's material, and the meaning of the lines" {
+  described =
+    samples.winter_wall([:stud(Stud { name: "Post", layer: 2, left_mm: 0, material: :steel })])
+  svg = draw(described, made_up_survey(described, [:noticeable]))
+  expect svg.contains(">Layers from the inside: 12 mm drywall, 60 mm fiberglass, 13 mm plywood.<")
+  expect svg.contains(">steel stud in layer 2<")
+  expect svg.contains(">Solid lines trace what could be noticed, and dashed lines what couldn")
+}
+
+test "no answer is written over another, or off the page, even with long names" {
+  described =
+    samples.winter_wall(List.filled_by(30, i => samples.stud("{"long ".repeat(i)}post", i)))
+  svg = draw(described, made_up_survey(described, Verdict.all))
+  var bottom = 0.0
+  for row in between(svg, "<g font-weight=", "</g>") {
+    starts = between(row, "<text x='", "' font-size").map(place => dot(place, "' y='"))
+    expect starts.all(start => start.y >= bottom + picture.text_size)
+    expect Set.of(starts.map(start => "{start.x}")).size == Column.all.size
+    expect starts.all(start => start.x < picture.page_width - 100.0)
+    bottom = starts.max_by(start => start.y)?.y else panic("an empty row")
+  }
+
+  expect number(between(svg, ` height="`, `"`)[0]) > bottom
+}
+
 test "a pipe is traced where the picture is hottest, from either side" {
   var described = samples.winter_wall([samples.pipe("Pipe", 55, 30)])
   described.camera.side = each(Side.all)
@@ -160,4 +185,11 @@ test "two features in one place get badges that don't cover each other" {
   first = badge_place(line, [])
   expect first == Dot { x: 10.0, y: 50.0 }
   expect badge_place(line, [first]).distance(first) >= 2.0 * badge_radius
+}
+
+test "two pipes, one behind the other, both have their numbers showing on the sheet" {
+  described = samples.winter_wall([samples.pipe("Hot", 100, 20), samples.pipe("Cold", 100, 40)])
+  svg = draw(described, made_up_survey(described, Verdict.all))
+  badges = between(svg, "translate(", ")").map(place => dot(place, " "))
+  expect badges[0].distance(badges[1]) >= 2.0 * badge_radius
 }

@@ -23,6 +23,16 @@ test "reads a description, and fills in what's left out" {
   expect wall.camera == Camera { side: :inside, pixels: 320, noise_c: 0.08, blur_mm: 10, seed: 1 }
 }
 
+test "the defaults are those that README.md gives" {
+  [:stud(stud), :gap(gap), :pipe(pipe), :cable(cable)] =
+    parse(sample).features else panic("the sample has one feature of each kind")
+  expect (stud.width_mm, stud.bottom_mm, stud.height_mm, stud.material) == (38, 0, none, :wood)
+  expect (gap.bottom_mm, gap.height_mm) == (0, none)
+  expect (pipe.diameter_mm, cable.diameter_mm, cable.wire_mm2) == (15, 10, 2.5)
+  expect parse(sample).cell_mm == 15
+  expect parse(sample.replace(`"noise_c": 0.08`, "")).camera.noise_c == 0.05
+}
+
 test "says which value is wrong" {
   expect complaint("-5.5", "-300") == `"outside_c": must be -273.15 to 1000`
   expect complaint("-5.5", `"NaN"`) == `"outside_c": must be -273.15 to 1000`

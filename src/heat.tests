@@ -1,6 +1,6 @@
 import arrays
 import math { pi }
-import ./description { Gap, Layer, Pipe, Stud }
+import ./description { Gap, Layer, Pipe, Point, Stud }
 import ./geometry { Spot }
 import ./samples { Sketch, winter_wall }
 import ./wall { Wall }
@@ -175,6 +175,14 @@ test "the heat that leaves the wall is what its cables make" (sketches: List<Ske
 
   (inward, outward) = watts_given(samples.sketched_wall(dry))
   expect is_near(inward + outward, made)
+}
+
+test "a cable's heat goes by its own wire and its whole length, whichever way it runs" {
+  route: List<Point> = [(180, 30), (20, 30), (20, 150), (90, 150), (90, 100)]
+  route_mm = each(route, route.reversed())
+  cable = Cable { name: "Cable", route_mm, depth_mm: 20, amps: 10.0, wire_mm2: 1.5 }
+  (inward, outward) = watts_given(winter_wall([:cable(cable)]))
+  expect is_near(inward + outward, 10.0 * 10.0 * 0.0172 * 2.0 * 0.4 / 1.5)
 }
 
 test "with no cable, nothing is hotter than the water or colder than the air" (

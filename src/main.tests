@@ -111,9 +111,10 @@ test "refuses a grid whose cells are too many to number" with scenarios {
 
 test "never writes over the description" with scenarios {
   with_hall(() => {
-    write_file("picture.svg", hall)
-    expect run_command("picture.svg -o .") == refused("the output would overwrite the description")
-    expect read_file("picture.svg") == hall
+    file = each("picture.svg", "answers.svg")
+    write_file(file, hall)
+    expect run_command("{file} -o .") == refused("the output would overwrite the description")
+    expect read_file(file) == hall
   })
 }
 

@@ -43,6 +43,11 @@ expect_exit 1 "$PROGRAM" clash.json -o lesson
 expect_text err 'pipe "Hot feed to the sink" and cable "Oven circuit" claim the same cell'
 cmp lesson/answers.svg again/answers.svg
 
+# Answers that can't be printed aren't passed off as a success, or as a refused wall.
+if [ -w /dev/full ]; then
+  expect_exit 3 sh -c '"$0" wall.json -o unprinted > /dev/full' "$PROGRAM"
+fi
+
 expect_exit 2 "$PROGRAM" missing -o lesson
 expect_text err 'no such file or folder'
 

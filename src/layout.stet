@@ -66,7 +66,11 @@ pub spec fn has_no_clash(wall: Description) -> Bool {
 pub spec fn has_clash(wall: Description, pipe_name: Str, cable_name: Str, spot: Spot) -> Bool {
   any pipe in wall.features {
     any cable in wall.features {
-      clash_at(pipe, cable, wall, spot) and pipe.name() == pipe_name and cable.name() == cable_name
+      clash_at(pipe, cable, wall, spot)
+        and pipe is :pipe(plumbing)
+        and plumbing.name == pipe_name
+        and cable is :cable(wiring)
+        and wiring.name == cable_name
     }
   }
 }

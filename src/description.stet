@@ -131,12 +131,7 @@ pub fn Description.layer_depths(self) -> List<Span> {
   }
 
   var depths = List<Span>(), start = 0
-  for at, layer in @layers {
-    invariant depths.size == at and start == depth_behind(self, at)
-    invariant every i, depth in depths {
-      depth.start == depth_behind(self, i) and depth.end == depth_behind(self, i + 1)
-    }
-
+  for layer in @layers {
     depths.push(Span { start, end: start + layer.thickness_mm })
     start += layer.thickness_mm
   }

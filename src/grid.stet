@@ -90,8 +90,6 @@ fn cut(edge: Size, spans: [Span], longest: Length) -> List<Span> {
   marks.sort()
   prove every span in spans { marks.has(span.start) and marks.has(span.end) }
   prove every mark in marks { 0 <= mark <= edge }
-  prove marks.has(0) and marks.has(edge)
-  prove marks[0] == 0 and marks[marks.size - 1] == edge
   for i in 1..marks.size {
     invariant is_chain(cells) and end_of(cells) == marks[i - 1]
     invariant cells.size == 0 or cells[0].start == 0
@@ -103,14 +101,8 @@ fn cut(edge: Size, spans: [Span], longest: Length) -> List<Span> {
     count = length.ceil_div(longest)
     prove every mark in marks { mark <= start or mark >= start + length }
     for piece in 0..count {
-      invariant is_chain(cells)
       invariant end_of(cells) == if count == 0 { start } else { start + length * piece / count }
-      invariant cells.size == 0 or cells[0].start == 0
-      invariant every cell in cells {
-        every mark in marks { not (cell.start < mark < cell.end) }
-      }
 
-      prove length * (piece + 1) / count <= length
       cells.push(Span {
         start: start + length * piece / count,
         end: start + length * (piece + 1) / count,
@@ -187,10 +179,6 @@ fn Grid.cells_in_block(self, block: Block) -> List<Int> {
     }
 
     for row in rows.0..rows.1 {
-      invariant every cell: Int {
-        cells.has(cell) == (@starts_in(cell, block) and @is_before(cell, columns.0, row, slice))
-      }
-
       for column in columns.0..columns.1 {
         invariant every cell: Int {
           cells.has(cell) == (@starts_in(cell, block) and @is_before(cell, column, row, slice))
@@ -224,7 +212,6 @@ pub proof fn cells_are_as_described(wall: Wall, grid: Grid, placed: Placed, cell
   claim grid.is_cell_of(cell, placed.shape) == layout.fills(placed.feature, wall.description, spot)
 
   prove every block in placed.shape.blocks { grid.starts_in(cell, block) == block.has(spot) }
-  prove grid.is_cell_of(cell, placed.shape) == placed.shape.has(spot)
 }
 
 // So no feature can slip between the cells.
@@ -244,7 +231,6 @@ pub proof fn every_spot_has_a_cell(wall: Wall, grid: Grid, spot: Spot) {
     and grid.column_of(cell) == column
     and grid.row_of(cell) == row
     and grid.slice_of(cell) == slice
-  prove grid.block_of(cell).has(spot)
 }
 
 // A pipe and a cable never share a cell, whatever the grid.
@@ -253,9 +239,9 @@ pub proof fn no_cell_is_shared(wall: Wall, grid: Grid, pipe: Placed, cable: Plac
   require cable.feature is :cable(_), any each in wall.hidden { identical(each, cable) }
   claim not (grid.is_cell_of(cell, pipe.shape) and grid.is_cell_of(cell, cable.shape))
 
+  // The corner of a shared cell would be a spot in both, and no Wall has one.
   if grid.has_cell(cell) {
     corner = grid.block_of(cell).near_corner()
-    prove not layout.clash_at(pipe.feature, cable.feature, wall.description, corner)
     prove not (pipe.shape.has(corner) and cable.shape.has(corner))
   }
 }

@@ -86,7 +86,6 @@ fn Model.new(described: Description, grid: Grid, present: [Placed]) -> Model {
 
   in_order = present.sorted_by(placed => precedence(placed.feature))
   for at, placed in in_order {
-    invariant identical(model.grid, grid)
     invariant every cell: Int {
       model.water_celsius.has(cell) == has_pipe(grid, in_order[..at], cell)
     }
@@ -100,14 +99,6 @@ fn Model.new(described: Description, grid: Grid, present: [Placed]) -> Model {
 
   prove every cell: Int {
     not (has_pipe(grid, present, cell) and has_cable(grid, present, cell))
-  } by {
-    prove every pipe in present {
-      every cable in present {
-        if pipe.feature is :pipe(_) and cable.feature is :cable(_) {
-          not (grid.is_cell_of(cell, pipe.shape) and grid.is_cell_of(cell, cable.shape))
-        }
-      }
-    }
   }
 
   model

@@ -10,6 +10,10 @@ import ./sheet
 import ./survey { Survey }
 import ./wall { Wall }
 
+// The claims on `run` and `save` cover every way that this program can change a file.
+claim never uses files except [io.read, save]
+claim never uses save except [run]
+
 // Simulates a thermal camera's view of a wall, and prints which hidden features could be noticed.
 data Options {
   wall: cli.File,                // the wall's description, in JSON
@@ -39,6 +43,8 @@ fn picture_in(folder: Path) -> Path { "{folder}/picture.svg" }
 fn answers_in(folder: Path) -> Path { "{folder}/answers.svg" }
 
 fn save(folder: Path, wall_file: Path, practice: Str, answers: Str) {
+  claim never uses files except [io.is_same_file, io.make_folders, io.lock, io.remove, io.save]
+
   // The old answers are gone before the picture changes, and the new ones only come after it.
   claim before io.remove(_, _) { io.lock returned _ }
   claim before io.save(file, contents, _) {
@@ -88,7 +94,6 @@ fn run(options: Options) {
   }
 
   // Files only change once the wall is accepted, and each page is saved as it was drawn.
-  claim never uses files except [io.read, save]
   claim before save(_, _, practice, answers) {
     last picture.practice returned practice_page
       and practice == practice_page

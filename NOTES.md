@@ -20,8 +20,10 @@
 ## Other rules that a user would notice
 - The grid is cut along every face of every feature. So a pipe and a cable that only touch are
   accepted, and a 1 mm overlap is refused, whatever `cell_mm` is. The first clash is the one named.
+- A repeated name, or a feature that doesn't fit, is reported before any clash.
 - A pipe or a cable reaches half its diameter past each end of its route, and is cut off at the
   wall's edge. Any other feature that sticks out of the wall is refused, as is a route that leaves it.
+- A pipe or a cable with an odd diameter has its extra millimeter to the right of its route, or above.
 - Two features can't have the same name, even in different case.
 - Where features overlap, a pipe or a cable displaces a stud, a stud displaces a gap, steel displaces
   wood, and hotter water displaces cooler. Cables' heat adds up.

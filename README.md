@@ -78,18 +78,41 @@ A grid of over 10 million cells is refused unless you raise `--max-cells`.
 
 ## What's proved, and what's tested
 
-Proved, for every wall:
+Proved, for every description that has been read. Reading the JSON is only tested.
 
-- In a wall that's accepted, no pipe's shape overlaps a cable's. A clash that's found is real, and
-  carries the names of that pipe and that cable. Making shapes from routes, cutting them into cells
-  and wording the message are only tested.
-- A feature is judged noticeable exactly when its measured change exceeds the noise both before and
-  after the blur. Measuring the change is only tested.
-- The list of answers has exactly one entry for each feature described, in order. Printing and
+- **Places.** Each feature takes up just the space that was described, which is never empty. The
+  cells fill the wall, each is wholly inside a feature or wholly outside it, and a feature gets just
+  the cells inside it. src/layout.stet says what a description means.
+- **Clashes.** A wall is accepted exactly when its names differ, its features fit, and no pipe meets
+  a cable. If a clash is all that's wrong, that's the reason given. A clash that's reported is real,
+  and carries the names of that pipe and that cable. No cell of the model has both a pipe's water
+  and a cable's current. The wording of a refusal, the reasons given for other faults, and which
+  materials are insulation are only tested.
+- **Verdicts.** An answer's surface number is the largest difference on the camera's face, rounded,
+  between the solved wall and the same wall, on the same grid, without that one feature. Its blurred
+  number is the largest of those differences after the lens. A feature is noticeable exactly when
+  both exceed the noise. That the solver gives the true temperatures of that face, and the lens the
+  true blur, is only tested.
+- **The list of answers** has exactly one entry for each feature described, in order. Printing and
   drawing that list are only tested.
+- **The files.** The trainee's picture, the answer sheet and the printed answers are made from one
+  survey, and no file changes until both pages are drawn. The old answers are removed first, then
+  the picture is saved, and then its answers. That this holds up against crashes, failing disks and
+  overlapping runs is only tested.
 
-Only tested: the solver (against elimination), the heat flow (against sums of resistances, a
-textbook pipe and the balance of energy), the blur and noise, the drawings, that runs repeat, and
-that failed or overlapping runs never leave a picture with another wall's answers.
+The proofs don't say that a run finishes. A wall that's accepted can still have too many cells, or
+a heat flow that doesn't settle.
 
-Checked at run time: the range of each number in a description, and that the heat flow has settled.
+Only tested:
+
+- The solver, against elimination. The heat flow, against sums of resistances, a textbook pipe, and
+  the balance of energy in the whole wall and in each cell.
+- Which feature fills a cell where several overlap, and that each material's conductivity is in the
+  real one's usual range.
+- Both of an answer's numbers, against deleting the feature from the description.
+- The blur and the noise, that both pages show the same picture, and that runs repeat.
+- The drawings: the colors and their scale, each feature's tracing, number and row, and that the
+  trainee's page names no feature or layer.
+
+Checked at run time: the range of each number in a description, the number of cells, and that the
+heat flow has settled.

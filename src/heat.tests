@@ -1,4 +1,3 @@
-import arrays
 import math { pi }
 import ./description { Gap, Layer, Pipe, Point, Stud }
 import ./geometry { Spot }
@@ -86,7 +85,7 @@ test "hotter water displaces cooler, whichever is listed first" {
 }
 
 // A plain model of one cell of a sketched wall, from NOTES.md. It shares no code with Model.
-type PlainCell { meters: [F64; 3], conductivity: F64, water_c: F64? = none, watts: F64 = 0.0 }
+type PlainCell { meters: List<F64>, conductivity: F64, water_c: F64? = none, watts: F64 = 0.0 }
 
 fn PlainCell.volume(self) -> F64 { @meters[0] * @meters[1] * @meters[2] }
 fn PlainCell.to_side(self, axis: Int) -> F64 { @meters[axis] / 2.0 / @conductivity }
@@ -100,7 +99,7 @@ fn plain_cells(built: Wall, cut: Grid) -> List<PlainCell> {
         here = built.hidden.filter(placed => placed.shape.has(corner)).map(placed => placed.feature)
         corners.push(corner)
         cells.push(PlainCell {
-          meters: arrays.map([x, y, depth], span => F64(span.end - span.start) / 1000.0),
+          meters: [x, y, depth].map(span => F64(span.end - span.start) / 1000.0),
           conductivity: plain_conductivity(here, depth.start),
           water_c: here
             .filter_map(feature => if feature is :pipe(pipe) { pipe.water_c } else { none })

@@ -28,6 +28,13 @@ test "a gap's effect on each face matches a sum done by hand" {
   expect survey.answers[0].effect == Effect { on_surface: change, after_blur: change }
 }
 
+// Wood insulates better than an empty cavity, which is how an inspector knows that it's empty.
+test "in winter, a stud in an empty cavity is warm from inside" {
+  var described = winter_wall([samples.stud("Stud", 80)])
+  described.layers[1].material = :air
+  expect surveyed(described).answers[0].effect.on_surface > 0
+}
+
 fn face_seen(described: Description) -> List<F64> {
   built = Wall(described)
   celsius = heat.solve(described, Grid(built), built.hidden)

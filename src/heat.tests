@@ -53,6 +53,33 @@ test "a gap leaves an air space" {
   expect_layered(winter_wall([samples.gap("Gap", 0, 200)]), 1.0 / (1.25 + 4.2))
 }
 
+type CavityDepth = Int where 60 <= it <= 300
+
+test "a cavity is the same, whether it's a layer of air or missing insulation" (
+  sketches: [Sketch; 3],
+  thickness_mm: CavityDepth,
+) {
+  var stripped = samples.sketched_wall(samples.buildable(sketches))
+  stripped.cell_mm = 60
+  stripped.layers[1].thickness_mm = thickness_mm
+  stripped.features.retain(feature => feature is not :gap(_))
+
+  var hollow = copy stripped
+  hollow.layers[1].material = :air
+  stripped.features.push(samples.gap("Everywhere", 0, 200))
+  (by_layer, by_gap) = (solved(hollow).1, solved(stripped).1)
+  for cell, celsius in by_layer.cells { expect is_near(celsius, by_gap.cells[cell]) }
+}
+
+test "a layer of air resists heat as ISO 6946 lists, however deep it is" {
+  (thickness_mm, listed) =
+    each((5, "0.11"), (7, "0.13"), (10, "0.15"), (15, "0.17"), (25, "0.18"), (300, "0.18"))
+  var described = winter_wall([])
+  described.layers = [Layer { material: :air, thickness_mm }]
+  flux = watts_given(described).1 / (0.2 * 0.2)
+  expect (25.0 / flux - 0.13 - 0.04).to_fixed(2) == listed
+}
+
 test "a stud stands in a gap" {
   stud = Stud { name: "Stud", layer: 2, left_mm: 0, width_mm: 200 }
   expect_layered(winter_wall([:stud(stud), samples.gap("Gap", 0, 200)]), 0.06 / 0.13)

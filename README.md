@@ -69,7 +69,7 @@ from the inside face. Layers go from the inside out, and are numbered from 1.
 ## How far to trust it
 
 The flow is steady, with no sun, drafts, moisture or reflections. Pipes and cables are square bars,
-and a gap is a closed air space. In the kitchen example, the default cells give studs, gaps and the
+and a gap or a layer of air is a closed air space. In the kitchen example, the default cells give studs, gaps and the
 loaded cable within 4% of what 5 mm cells give, but a pipe's effect can be off by about a
 fifth. If a verdict is that close, lower `cell_mm`.
 

@@ -22,5 +22,5 @@
     {"kind": "cable", "name": "Space heater circuit", "depth_mm": 20, "amps": 10,
      "route_mm": [[0, 400], [580, 400], [580, 1100]]}
   ],
-  "camera": {"side": "outside", "pixels": 240, "noise_c": 0.04, "blur_mm": 20, "scale_c": [2, 3]}
+  "camera": {"side": "outside", "pixels": 240, "noise_c": 0.04, "blur_mm": 20, "scale_c": [2, 4]}
 }

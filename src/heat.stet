@@ -1,6 +1,6 @@
 // Steady heat flow through a wall, by finite volumes. Heat passes between each face and its air,
 // and none crosses the wall's four edges.
-import ./description { Cable, Description, Feature, Side }
+import ./description { Cable, Description, Feature, Layer, Side }
 import ./geometry { Block, meters }
 import ./grid { Grid }
 import ./materials
@@ -78,10 +78,7 @@ fn Model.new(described: Description, grid: Grid, present: [Placed]) -> Model {
   depths = described.layer_depths()
   for slice in grid.slices {
     layer = described.layers[depths.partition_point(depth => depth.end <= slice.start)]
-    model.conductivity.grow_by(
-      grid.slice_size(),
-      layer.conductivity else layer.material.conductivity,
-    )
+    model.conductivity.grow_by(grid.slice_size(), conductivity_of(layer))
   }
 
   in_order = present.sorted_by(placed => precedence(placed.feature))
@@ -102,6 +99,13 @@ fn Model.new(described: Description, grid: Grid, present: [Placed]) -> Model {
   }
 
   model
+}
+
+fn conductivity_of(layer: Layer) -> F64 {
+  layer.conductivity else match layer.material {
+    :air => materials.air_space_conductivity(meters(layer.thickness_mm))
+    else => layer.material.conductivity
+  }
 }
 
 spec fn has_pipe(grid: Grid, present: [Placed], cell: Int) -> Bool {

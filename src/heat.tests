@@ -37,14 +37,15 @@ test "a plain wall matches the sum of its resistances" {
   expect_layered(winter_wall([]), 0.06 / 0.04)
 }
 
-test "a layer conducts as its material does" {
+test "a solid layer conducts as its material does" {
   var described = winter_wall([])
-  described.layers[1].material = each(materials.Material.all)
+  described.layers[1].material = each(materials.Material.all.filter(material => material != :air))
   expect_layered(described, 0.06 / described.layers[1].material.conductivity)
 }
 
 test "a layer can have a conductivity of its own" {
   var described = winter_wall([])
+  described.layers[1].material = each(materials.Material.fiberglass, :air)
   described.layers[1].conductivity = 0.015
   expect_layered(described, 0.06 / 0.015)
 }

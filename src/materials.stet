@@ -1,4 +1,5 @@
 // What walls are made of. Conductivities are typical values, in watts per meter and kelvin.
+// Air's is that of still air. A cavity passes far more, as `air_space_conductivity` says.
 
 pub table Material | conductivity: F64 | is_insulation: Bool {
   drywall          | 0.25              | false

@@ -27,7 +27,7 @@ expect_text out 'Nothing is hidden in this wall.'
 
 examples=$(dirname "$0")/../examples
 expect_exit 0 "$PROGRAM" "$examples/from-the-street.json" -o street
-expect_text street/answers.svg '3 of 5 hidden features could be noticed.'
+expect_text street/answers.svg '4 of 5 hidden features could be noticed.'
 
 # The features are judged on several cores, and every run has to give the same files anyway.
 expect_exit 0 "$PROGRAM" "$examples/kitchen.json" -o lesson

@@ -1,4 +1,4 @@
-import ./description { Camera, Description, Feature, Side }
+import ./description { Cable, Camera, Description, Feature, Side }
 import ./samples { Sketch, winter_wall }
 
 fn surveyed(described: Description) -> Survey {
@@ -78,6 +78,16 @@ test "an effect is what deleting the feature from the description does to the su
 test "a loaded cable shows, and a nearly idle one deep in the wall doesn't" {
   survey = seen_by(Camera {}, [samples.cable("Oven", 50, 12), samples.cable("Lamp", 150, 72, 1.0)])
   expect survey.verdicts() == [:noticeable, :lost_in_noise]
+}
+
+test "a cable is twice as warm where it runs back along itself" {
+  var described = Description { ..winter_wall([]), width_mm: 2000, height_mm: 20, outside_c: 20.0 }
+  cable = Cable { name: "Cable", route_mm: [(0, 10), (2000, 10)], depth_mm: 12, amps: 5.0 }
+  described.features = [:cable(cable)]
+  once = surveyed(described).answers[0].effect.on_surface
+  described.features = [:cable(Cable { ..cable, route_mm: [(0, 10), (2000, 10), (1200, 10)] })]
+  twice = surveyed(described).answers[0].effect.on_surface
+  expect (twice - once - once).abs() <= 0.002
 }
 
 test "with no difference across the wall, even a perfect camera sees no stud or gap" {

@@ -119,13 +119,13 @@ fn PlainCell.volume(self) -> F64 { @meters[0] * @meters[1] * @meters[2] }
 fn PlainCell.to_side(self, axis: Int) -> F64 { @meters[axis] / 2.0 / @conductivity }
 
 fn plain_cells(built: Wall, cut: Grid) -> List<PlainCell> {
-  var cells = List<PlainCell>(), corners = List<Spot>()
+  var cells = List<PlainCell>(), blocks = List<Block>()
   for depth in cut.slices {
     for y in cut.rows {
       for x in cut.columns {
         corner = Spot { x: x.start, y: y.start, depth: depth.start }
         here = built.hidden.filter(placed => placed.shape.has(corner)).map(placed => placed.feature)
-        corners.push(corner)
+        blocks.push(Block { x, y, depth })
         cells.push(PlainCell {
           meters: [x, y, depth].map(span => F64(span.end - span.start) / 1000.0),
           conductivity: plain_conductivity(here, depth.start),
@@ -137,17 +137,31 @@ fn plain_cells(built: Wall, cut: Grid) -> List<PlainCell> {
     }
   }
 
-  // A cable's heat is spread evenly through it.
+  // Each millimeter of a cable's route heats the cells across the cable at that place, by area.
   for placed in built.hidden {
     :cable(cable) = placed.feature else continue
-    length = F64(260 - cable.route_mm[1].1) / 1000.0
-    watts = cable.amps * cable.amps * 0.0172 * 2.0 * length / 2.5
-    own = List.filled_by(cells.size, at => at).filter(at => placed.shape.has(corners[at]))
-    whole = own.sum(at => cells[at].volume())
-    for at in own { cells[at].watts += watts * cells[at].volume() / whole }
+    watts = cable.amps * cable.amps * 0.0172 * 2.0 * 0.001 / 2.5
+    (x, y) = cable.route_mm[1]
+    own = List
+      .filled_by(cells.size, at => at)
+      .filter(at => cable.depth_mm <= blocks[at].depth.start < cable.depth_mm + 10)
+    riser = own.filter(at => x - 5 <= blocks[at].x.start < x + 5)
+    branch = own.filter(at => y - 5 <= blocks[at].y.start < y + 5)
+    for mm in y..200 {
+      share(edit cells, riser.filter(at => blocks[at].y.has(mm)), 0, watts)
+    }
+
+    for mm in x..x + 60 {
+      share(edit cells, branch.filter(at => blocks[at].x.has(mm)), 1, watts)
+    }
   }
 
   cells
+}
+
+fn share(edit cells: [PlainCell], section: [Int], sideways: Int, watts: F64) {
+  areas = section.map(at => cells[at].meters[sideways] * cells[at].meters[2])
+  for i, at in section { cells[at].watts += watts * areas[i] / areas.sum() }
 }
 
 fn plain_conductivity(here: [Feature], depth_mm: Int) -> F64 {
@@ -210,6 +224,30 @@ test "a cable's heat goes by its own wire and its whole length, whichever way it
   cable = Cable { name: "Cable", route_mm, depth_mm: 20, amps: 10.0, wire_mm2: 1.5 }
   (inward, outward) = watts_given(winter_wall([:cable(cable)]))
   expect is_near(inward + outward, 10.0 * 10.0 * 0.0172 * 2.0 * 0.4 / 1.5)
+}
+
+// A route turns or carries on at each move, so it can double back, cross itself and follow an edge.
+type Move { is_level: Bool, to: samples.Step }
+
+test "a cable heats each place as its legs would, if each were a cable of its own" (
+  moves: [Move; 5],
+) {
+  var route_mm: List<Point> = [(100, 0), (100, 100)]
+  for move in moves {
+    (x, y) = route_mm[route_mm.size - 1]
+    route_mm.push(if move.is_level { (50 * move.to, y) } else { (x, 50 * move.to) })
+  }
+
+  route_mm.dedup()
+  cable = Cable { name: "Whole", route_mm, depth_mm: 20, amps: 16.0 }
+  legs = List.filled_by(route_mm.size - 1, i => Feature.cable(Cable {
+    ..cable,
+    name: "Leg {i}",
+    route_mm: route_mm[i..i + 2],
+  }))
+
+  (whole, in_pieces) = (solved(winter_wall([:cable(cable)])).1, solved(winter_wall(legs)).1)
+  for cell, celsius in whole.cells { expect is_near(celsius, in_pieces.cells[cell]) }
 }
 
 test "with no cable, nothing is hotter than the water or colder than the air" (

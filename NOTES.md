@@ -26,7 +26,8 @@
 - A pipe or a cable with an odd diameter has its extra millimeter to the right of its route, or above.
 - Two features can't have the same name, even in different case.
 - Where features overlap, a pipe or a cable displaces a stud, a stud displaces a gap, steel displaces
-  wood, and hotter water displaces cooler. Cables' heat adds up.
+  wood, and hotter water displaces cooler. Cables' heat adds up, and so does that of one
+  cable where it runs back along itself.
 - Features are taken out one at a time, so one that another wholly duplicates isn't noticeable.
 - A change is rounded to 0.001 °C before it's compared with the noise, and a tie isn't noticeable.
 - A change's sign is that of the spot where it's largest, so a cold stud can be listed as warming

@@ -3,6 +3,11 @@
 // A span includes its start and not its end, so two that only touch have nothing in common.
 pub data Span { start: Size, end: Size } where start < end
 
+pub fn Span.between(one_end: Size, other_end: Size) -> Span? {
+  if one_end == other_end { return none }
+  Span { start: min(one_end, other_end), end: max(one_end, other_end) }
+}
+
 pub fn Span.length(self) -> Int { @end - @start }
 pub fn Span.middle(self) -> F64 { F64(@start + @end) / 2.0 }
 pub fn Span.has(self, at: Int) -> Bool { @start <= at < @end }
@@ -13,6 +18,10 @@ fn Span.first_shared(self, other: Span) -> Int? {
   if first < min(@end, other.end) { first } else { none }
 }
 
+fn Span.fraction_in(self, other: Span) -> F64 {
+  F64(max(min(@end, other.end) - max(@start, other.start), 0)) / F64(@length())
+}
+
 // One cubic millimeter of the wall.
 pub data Spot { x: Int, y: Int, depth: Int }
 
@@ -20,6 +29,11 @@ pub data Block { x: Span, y: Span, depth: Span }
 
 pub fn Block.has(self, spot: Spot) -> Bool {
   @x.has(spot.x) and @y.has(spot.y) and @depth.has(spot.depth)
+}
+
+// How much of this block lies within the other, from 0 to 1.
+pub fn Block.fraction_in(self, other: Block) -> F64 {
+  @x.fraction_in(other.x) * @y.fraction_in(other.y) * @depth.fraction_in(other.depth)
 }
 
 pub spec fn Block.near_corner(self) -> Spot {

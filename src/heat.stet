@@ -1,7 +1,7 @@
 // Steady heat flow through a wall, by finite volumes. Heat passes between each face and its air,
 // and none crosses the wall's four edges.
 import ./description { Cable, Description, Feature, Layer, Side }
-import ./geometry { Block, meters }
+import ./geometry { Block, Shape, Span, meters }
 import ./grid { Grid }
 import ./materials
 import ./network { Axis, Network }
@@ -158,24 +158,26 @@ fn Model.install(edit self, placed: Placed) {
 
   match placed.feature {
     :pipe(pipe) => for cell in cells { @water_celsius[cell] = pipe.water_c }
-    :cable(cable) => {
-      density = watts_of(cable) / cells.sum(cell => volume(@grid.block(cell)))
-      for cell in cells {
-        @cable_watts.get_or_insert(cell, 0.0) += density * volume(@grid.block(cell))
-      }
+    :cable(cable) => for cell in cells {
+      @cable_watts.get_or_insert(cell, 0.0) += watts_in(@grid.block(cell), cable, placed.shape)
     }
     :gap(_) | :stud(_) => {}
   }
 }
 
-fn watts_of(cable: Cable) -> F64 {
-  var length = 0
-  for i in 1..cable.route_mm.size {
-    (start, end) = (cable.route_mm[i - 1], cable.route_mm[i])
-    length += (end.0 - start.0).abs() + (end.1 - start.1).abs()
+// Each leg gives off its heat evenly between its two points, so a cell that two legs pass through
+// gets the heat of both.
+fn watts_in(cell: Block, cable: Cable, shape: Shape) -> F64 {
+  var wire_meters = 0.0
+  for leg, bar in shape.blocks {
+    (start, end) = (cable.route_mm[leg], cable.route_mm[leg + 1])
+    (x, y) = (Span.between(start.0, end.0), Span.between(start.1, end.1))
+    heated = Block { x: x else bar.x, y: y else bar.y, depth: bar.depth }
+    length = (end.0 - start.0).abs() + (end.1 - start.1).abs()
+    wire_meters += meters(length) * heated.fraction_in(cell)
   }
 
-  meters(length) * materials.cable_watts_per_meter(cable.amps, cable.wire_mm2)
+  wire_meters * materials.cable_watts_per_meter(cable.amps, cable.wire_mm2)
 }
 
 fn extent(block: Block, axis: Axis) -> F64 {

@@ -172,7 +172,7 @@ fn Site.patch(self, layer: Int, corner: Point, width: Length, height: Length?) -
   Shape { blocks: [Block { x, y, depth: @wall.layer_depths()[layer - 1] }] }
 }
 
-// A bar with a square section, which follows a route.
+// A bar with a square section, which follows a route. It has a block for each leg, in order.
 fn Site.run(self, route: Route, near_side: Position, diameter: Length) -> Shape {
   claim if succeeds { result.blocks.size > 0 }
   claim if succeeds {

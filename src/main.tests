@@ -1,4 +1,5 @@
 // These tests run the real main on a simulated machine.
+import tasks
 import server/scenarios { CommandResult, check_concurrent, read_file, run_command, write_file }
 import ./camera
 import ./heat
@@ -106,6 +107,20 @@ test "refuses a grid whose cells are too many to number" with scenarios {
     write_file("wall.json", "\{{size}, \"layers\": [{layers}]}")
     expect run_command("wall.json -o out")
       == refused("the grid needs 73,000,000,000,000,000 cells, so raise cell_mm or --max-cells")
+  })
+}
+
+fn main_in_little_memory() -> u8 {
+  tasks.isolated(limits: tasks.Limits { memory: 32 << 20 }, () => main()) catch _ { 102 }
+}
+
+test "refuses a grid that's too large before it uses up the memory" with scenarios {
+  layers = List.filled(200, `{"material": "brick", "thickness_mm": 100000}`).join(", ")
+  size = `"width_mm": 1, "height_mm": 1, "cell_mm": 1, "inside_c": 20, "outside_c": 0`
+  deep = "\{{size}, \"layers\": [{layers}]}"
+  scenarios.run(main_in_little_memory, autostart: false, files: [("wall.json", deep)], () => {
+    expect run_command("wall.json -o out")
+      == refused("the grid needs 20,000,000 cells, so raise cell_mm or --max-cells")
   })
 }
 

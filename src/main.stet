@@ -75,6 +75,9 @@ fn save(folder: Path, wall_file: Path, practice: Str, answers: Str) {
 }
 
 fn run(options: Options) {
+  // No grid is ever made that's larger than the user allows.
+  claim every Grid.new returned made { made.cell_count() <= options.max_cells }
+
   // Both pages, and what's printed, come from one survey of the wall that was read.
   claim Survey.new.calls.size <= 1
   claim before Survey.new(surveyed, _) {

@@ -50,8 +50,15 @@ pub spec fn Grid.is_cut_for(self, wall: Wall) -> Bool {
     and every placed in wall.hidden { @is_cut_along(placed.shape) }
 }
 
-pub fn Grid.new(wall: Wall) -> Grid {
-  claim result.is_cut_for(wall)
+// The count can be more than an Int holds.
+pub data TooManyCells { needed: i128 }
+
+pub fn Grid.new(wall: Wall, max_cells: Size = Size.max_items()) -> Grid {
+  claim if succeeds { result.is_cut_for(wall) and result.cell_count() <= max_cells }
+
+  // Only a grid that's too large is refused, and none of its cells is made first.
+  claim if fails TooManyCells { needed } { needed > max_cells }
+  claim if fails { cut never called }
 
   described = wall.description
   blocks = wall.hidden.flat_map(placed => placed.shape.blocks)
@@ -72,11 +79,41 @@ pub fn Grid.new(wall: Wall) -> Grid {
     xs.has(block.x) and ys.has(block.y) and depths.has(block.depth)
   }
 
+  (width, height, thickness) = (described.width_mm, described.height_mm, described.thickness_mm())
+  longest = described.cell_mm
+  needed = i128(count_along(width, xs, longest)) * count_along(height, ys, longest)
+    * count_along(thickness, depths, longest)
+  if needed > max_cells { fail TooManyCells { needed } }
+
   Grid {
-    columns: cut(described.width_mm, xs, described.cell_mm),
-    rows: cut(described.height_mm, ys, described.cell_mm),
-    slices: cut(described.thickness_mm(), depths, described.cell_mm),
+    columns: cut(width, xs, longest),
+    rows: cut(height, ys, longest),
+    slices: cut(thickness, depths, longest),
   }
+}
+
+// The two ends of an edge and of each span on it, in order.
+fn marks_on(edge: Size, spans: [Span]) -> List<Int> {
+  proved require edge > 0 and every span in spans { span.end <= edge }
+  claim result.is_sorted() and result.has(0) and result.has(edge)
+  claim every span in spans { result.has(span.start) and result.has(span.end) }
+  claim every mark in result { 0 <= mark <= edge }
+
+  var marks: List<Int> = spans.map(span => span.start) + spans.map(span => span.end)
+  marks.extend([0, edge])
+  marks.sort()
+  marks
+}
+
+// How many cells lie between each mark and the next.
+fn piece_counts(marks: [Int], longest: Length) -> List<Int> {
+  List.filled_by(marks.size - 1, i => (marks[i + 1] - marks[i]).ceil_div(longest))
+}
+
+fn count_along(edge: Size, spans: [Span], longest: Length) -> Int {
+  proved require edge > 0 and every span in spans { span.end <= edge }
+
+  piece_counts(marks_on(edge, spans), longest).sum()
 }
 
 // Cuts an edge at both ends of each span, and then evenly wherever a piece is still too long.
@@ -84,13 +121,13 @@ fn cut(edge: Size, spans: [Span], longest: Length) -> List<Span> {
   proved require edge > 0 and every span in spans { span.end <= edge }
   claim is_tiling(result) and end_of(result) == edge
   claim every span in spans { is_cut_at(result, span) }
+  claim result.size == count_along(edge, spans, longest)
 
-  var marks = spans.map(span => span.start) + spans.map(span => span.end), cells = List<Span>()
-  marks.extend([0, edge])
-  marks.sort()
-  prove every span in spans { marks.has(span.start) and marks.has(span.end) }
-  prove every mark in marks { 0 <= mark <= edge }
+  marks = marks_on(edge, spans)
+  counts = piece_counts(marks, longest)
+  var cells = List<Span>()
   for i in 1..marks.size {
+    invariant cells.size == counts[..i - 1].sum()
     invariant is_chain(cells) and end_of(cells) == marks[i - 1]
     invariant cells.size == 0 or cells[0].start == 0
     invariant every cell in cells {
@@ -98,7 +135,7 @@ fn cut(edge: Size, spans: [Span], longest: Length) -> List<Span> {
     }
 
     (start, length) = (marks[i - 1], marks[i] - marks[i - 1])
-    count = length.ceil_div(longest)
+    count = counts[i - 1]
     prove every mark in marks { mark <= start or mark >= start + length }
     for piece in 0..count {
       invariant end_of(cells) == if count == 0 { start } else { start + length * piece / count }
@@ -114,9 +151,7 @@ fn cut(edge: Size, spans: [Span], longest: Length) -> List<Span> {
 }
 
 pub fn Grid.slice_size(self) -> Size { @columns.size * @rows.size }
-
-// It isn't a Size, since a grid that's about to be refused can have more cells than any list.
-pub fn Grid.cell_count(self) -> Int { @slice_size() * @slices.size }
+pub fn Grid.cell_count(self) -> Size { @slice_size() * @slices.size }
 
 // Cells are numbered as a Network's are.
 pub fn Grid.cell(self, column: Int, row: Int, slice: Int) -> Int {

@@ -19,6 +19,16 @@ test "the cells fill the wall, and none is too long" (sketches: List<Sketch>, ce
   }
 }
 
+test "a grid is refused just when it has a cell too many" (
+  sketches: List<Sketch>,
+  cell_mm: CellSize,
+) {
+  built = Wall(Description { ..samples.sketched_wall(samples.buildable(sketches)), cell_mm })
+  count = Grid(built).cell_count()
+  expect Grid(built, count).cell_count() == count
+  expect Grid(built, count - 1) fails TooManyCells { needed } and needed == count
+}
+
 test "a feature gets just the cells that it fills" (sketch: Sketch, cell_mm: CellSize) {
   built = Wall(Description { ..samples.sketched_wall([sketch]), cell_mm })
   (grid, shape) = (Grid(built), built.hidden[0].shape)

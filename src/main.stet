@@ -105,12 +105,9 @@ fn run(options: Options) {
   }
 
   built = read_wall(options.wall.path())
-  cells = Grid(built)
-  if cells.cell_count() > options.max_cells {
-    fail Failure(
-      :refused,
-      "the grid needs {cells.cell_count().with_commas()} cells, so raise cell_mm or --max-cells",
-    )
+  cells = Grid(built, options.max_cells) catch e {
+    count = e.needed.text().with_commas()
+    fail Failure(:refused, "the grid needs {count} cells, so raise cell_mm or --max-cells")
   }
 
   found = Survey(built, cells) catch e { fail Failure(:refused, "{e}") }

@@ -102,11 +102,12 @@ test "refuses a grid that's larger than it was told to allow" with scenarios {
 
 test "refuses a grid whose cells are too many to number" with scenarios {
   with_hall(() => {
-    layers = List.filled(73, `{"material": "brick", "thickness_mm": 100000}`).join(", ")
+    (count, needed) = each((73, "73,000,000,000,000,000"), (10_000, "10,000,000,000,000,000,000"))
+    layers = List.filled(count, `{"material": "brick", "thickness_mm": 100000}`).join(", ")
     size = `"width_mm": 100000, "height_mm": 100000, "cell_mm": 1, "inside_c": 20, "outside_c": 0`
     write_file("wall.json", "\{{size}, \"layers\": [{layers}]}")
     expect run_command("wall.json -o out")
-      == refused("the grid needs 73,000,000,000,000,000 cells, so raise cell_mm or --max-cells")
+      == refused("the grid needs {needed} cells, so raise cell_mm or --max-cells")
   })
 }
 

@@ -1,5 +1,5 @@
 import ./camera { Frame }
-import ./description { Degrees, Side, Stud }
+import ./description { Degrees, Pipe, Side, Stud }
 import ./grid { Grid }
 import ./samples { Sketch, between }
 import ./survey { Effect }
@@ -189,6 +189,15 @@ test "two features in one place get badges that don't cover each other" {
 
 test "two pipes, one behind the other, both have their numbers showing on the sheet" {
   described = samples.winter_wall([samples.pipe("Hot", 100, 20), samples.pipe("Cold", 100, 40)])
+  svg = draw(described, made_up_survey(described, Verdict.all))
+  badges = between(svg, "translate(", ")").map(place => dot(place, " "))
+  expect badges[0].distance(badges[1]) >= 2.0 * badge_radius
+}
+
+test "two pipe stubs side by side in a wide wall both have their numbers showing" {
+  hot = Pipe { name: "Hot", route_mm: [(1000, 90), (1000, 110)], depth_mm: 20, water_c: 55.0 }
+  cold = Pipe { ..hot, name: "Cold", route_mm: [(1020, 90), (1020, 110)] }
+  described = Description { ..samples.winter_wall([:pipe(hot), :pipe(cold)]), width_mm: 4000 }
   svg = draw(described, made_up_survey(described, Verdict.all))
   badges = between(svg, "translate(", ")").map(place => dot(place, " "))
   expect badges[0].distance(badges[1]) >= 2.0 * badge_radius

@@ -202,3 +202,23 @@ test "two pipe stubs side by side in a wide wall both have their numbers showing
   badges = between(svg, "translate(", ")").map(place => dot(place, " "))
   expect badges[0].distance(badges[1]) >= 2.0 * badge_radius
 }
+
+type WallWidth = Int where 200 <= it <= 20_000
+
+test "no number on the picture covers another, however small and close the features are" (
+  drawn: FewSketches,
+  width_mm: WallWidth,
+  side: Side,
+) {
+  sketches = samples.buildable(drawn)
+  var described = Description { ..samples.sketched_wall(sketches), width_mm }
+  described.camera.side = side
+  svg = draw(described, made_up_survey(described, Verdict.all))
+  photo = photo_area(svg)
+  badges = between(svg, "translate(", ")")[..sketches.size].map(place => dot(place, " "))
+  for i, at in badges {
+    expect badges[..i].all(other => at.distance(other) >= 2.0 * badge_radius)
+    expect photo.left - 0.6 <= at.x <= photo.left + photo.width + 0.6
+    expect photo.top - 0.6 <= at.y <= photo.top + photo.height + 0.6
+  }
+}

@@ -33,5 +33,7 @@
 - A change's sign is that of the spot where it's largest, so a cold stud can be listed as warming
   the wall where it carries a hot pipe's heat.
 - `scale_c` only changes the colors, and never a verdict. Without it the scale spans at least 2 °C.
+- On the answer sheet's picture, a number that would cover another steps aside, and a short line
+  joins it to its feature. Numbers only overlap if the picture has no room left.
 - No heat crosses the wall's four edges. A picture from outside is mirrored left to right.
 - A refused wall changes no file. A save that fails may leave a picture with no answer sheet.

@@ -8,6 +8,8 @@ import ./wall { Placed }
 
 const badge_radius = 12.0
 const badge_spacing = 60.0  // Badges this far apart can't be mistaken for each other's.
+const badge_clearance = 2.0 * badge_radius + 2.0  // Any closer, and one covers part of the other.
+const leader_step = 3.0 * badge_radius
 const row_padding = 6.0
 
 // Together these fill the page between its margins.
@@ -63,7 +65,9 @@ fn tracings(answers: [Answer], described: Description, area: Area) -> List<Html>
 
       """)
 
-    place = badge_place(dots, taken)
+    anchor = badge_place(dots, taken)
+    place = clear_place(anchor, taken, area)
+    if place != anchor { lines.push(leader(anchor, place, pen)) }
     taken.push(place)
     badges.push(badge(index, answer, place))
   }
@@ -109,6 +113,41 @@ fn badge_place(line: [Dot], taken: [Dot]) -> Dot {
   places.min_by(
     place => taken.sum(other => max(badge_spacing - place.distance(other), 0.0).powi(2))
   ) else panic("there are places to choose from")
+}
+
+// A small feature has no room for a second badge, so that one steps aside to the nearest clear
+// place on the picture. It only stays put if the whole picture is full of badges.
+fn clear_place(wanted: Dot, taken: [Dot], area: Area) -> Dot {
+  if wanted.is_clear_of(taken) { return wanted }
+
+  xs = steps_through(wanted.x, area.left, area.width)
+  places = steps_through(wanted.y, area.top, area.height).flat_map(y => xs.map(x => Dot { x, y }))
+  places.filter(place => place.is_clear_of(taken)).min_by(place => place.distance(wanted))
+    else wanted
+}
+
+fn Dot.is_clear_of(self, taken: [Dot]) -> Bool {
+  taken.all(other => @distance(other) >= badge_clearance)
+}
+
+// The positions along one side of the picture that are a whole number of steps from `at`.
+fn steps_through(at: F64, start: F64, length: F64) -> List<F64> {
+  var positions = List<F64>(), position = at - leader_step * ((at - start) / leader_step).floor()
+  while position <= start + length {
+    positions.push(position)
+    position += leader_step
+  }
+
+  positions
+}
+
+// Joins a badge that has stepped aside to its feature.
+fn leader(feature: Dot, place: Dot, pen: Pen) -> Html {
+  """
+    <line x1="{feature.x.round()}" y1="{feature.y.round()}" x2="{place.x.round()}" y2="{place.y.round()}"
+      stroke="{pen.color}" stroke-width="1.4"/>
+
+    """
 }
 
 fn badge(index: Int, answer: Answer, at: Dot) -> Html {

@@ -73,21 +73,37 @@ fn is_on_line(at: Dot, line: [Dot]) -> Bool {
   })
 }
 
-test "each feature is traced where it was described, with its own number on that line" (
+// A badge points at the far end of its leader, or else at where it is.
+fn pointed_at(svg: Str, place: Dot) -> Dot {
+  for element in between(svg, "<line ", "/>") {
+    [x1, y1, x2, y2, ..] = between(element, `="`, `"`) else panic("a leader has two ends")
+    if (number(x2), number(y2)) == (place.x, place.y) {
+      return Dot { x: number(x1), y: number(y1) }
+    }
+  }
+
+  place
+}
+
+type WallWidth = Int where 200 <= it <= 20_000
+
+test "each feature is traced where it was described, with its own number on that line or joined to it" (
   drawn: FewSketches,
+  width_mm: WallWidth,
   side: Side,
 ) {
   sketches = samples.buildable(drawn)
-  var described = Description { ..samples.sketched_wall(sketches), width_mm: 300 }
+  var described = Description { ..samples.sketched_wall(sketches), width_mm }
   described.camera.side = side
   svg = draw(described, made_up_survey(described, Verdict.all))
   (photo, tracings) = (photo_area(svg), between(svg, `<g fill="none"`, "</g>"))
   badges = between(svg, `<g transform="translate(`, "</g>")
-  expect (photo.width / photo.height - 1.5).abs() < 1.0e-9
+  expect (photo.width / photo.height - F64(width_mm) / 200.0).abs() < 1.0e-9
   expect tracings.size == sketches.size
   for i, sketch in sketches {
     line = line_of(sketch).map(((x, y)) => Dot {
-      x: photo.left + photo.width * F64(if side == :inside { x } else { 300 - x }) / 300.0,
+      x: photo.left
+        + photo.width * F64(if side == :inside { x } else { width_mm - x }) / F64(width_mm),
       y: photo.top + photo.height * F64(200 - y) / 200.0,
     })
 
@@ -98,7 +114,7 @@ test "each feature is traced where it was described, with its own number on that
     for at, corner in line { expect traced[at].distance(corner) < 0.1 }
 
     expect badges[i].contains(">{i + 1}</text>")
-    expect is_on_line(dot(badges[i].cut(')').0, " "), line)
+    expect is_on_line(pointed_at(svg, dot(badges[i].cut(')').0, " ")), line)
   }
 }
 
@@ -202,8 +218,6 @@ test "two pipe stubs side by side in a wide wall both have their numbers showing
   badges = between(svg, "translate(", ")").map(place => dot(place, " "))
   expect badges[0].distance(badges[1]) >= 2.0 * badge_radius
 }
-
-type WallWidth = Int where 200 <= it <= 20_000
 
 test "no number on the picture covers another, however small and close the features are" (
   drawn: FewSketches,

@@ -41,7 +41,7 @@ test "says which value is wrong" {
   expect complaint("0.08", `0, "scale_c": [20, 20]`)
     .starts_with(`"camera.scale_c": must be a lower`)
   expect complaint("noise_c", "noise").contains("noise")
-  expect complaint("Stud", each(" ", `a\nb`))
+  expect complaint("Stud", each(" ", `a\nb`, "\u{200b}"))
     == `"features[0].name": must be one line, and not blank`
 }
 

@@ -39,6 +39,11 @@ test "names have to differ by more than their case" {
     == `two features are named "left"`
 }
 
+test "names have to differ by more than the spaces between their words" {
+  expect refusal([samples.stud("Stud A", 0), samples.stud("Stud  A", 100)])
+    == `two features are named "Stud  A"`
+}
+
 test "a feature has to fit in the wall" {
   expect refusal([samples.stud("a", 162), samples.pipe("b", 200, 70)]) == "accepted"
   misfit = each(

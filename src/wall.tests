@@ -1,3 +1,4 @@
+import arrays
 import ./description { Cable, Gap, Pipe, Stud }
 import ./samples { winter_wall }
 
@@ -42,6 +43,27 @@ test "names have to differ by more than their case" {
 test "names have to differ by more than the spaces between their words" {
   expect refusal([samples.stud("Stud A", 0), samples.stud("Stud  A", 100)])
     == `two features are named "Stud  A"`
+}
+
+// What can be typed or pasted into a name, and what a reader makes of it.
+table Keystroke  | typed: Str | seen: Str {
+  small_a        | "a"        | "a"
+  capital_a      | "A"        | "a"
+  small_b        | "b"        | "b"
+  space          | " "        | " "
+  no_break_space | "\u{a0}"   | " "
+  zero_width     | "\u{200b}" | ""
+  soft_hyphen    | "\u{ad}"   | ""
+}
+
+fn as_seen(keys: [Keystroke]) -> List<Text> {
+  "x{keys.map(key => key.seen).join("")}y".words().map(word => "{word}")
+}
+
+test "two names are accepted just when a reader can tell them apart" (keys: [[Keystroke; 3]; 2]) {
+  [first, second] = arrays.map(keys, name => "x{name.map(key => key.typed).join("")}y")
+  outcome = refusal([samples.stud(first, 0), samples.stud(second, 100)])
+  expect (outcome == "accepted") == (as_seen(keys[0]) != as_seen(keys[1]))
 }
 
 test "a feature has to fit in the wall" {

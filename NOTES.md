@@ -24,7 +24,7 @@
 - A pipe or a cable reaches half its diameter past each end of its route, and is cut off at the
   wall's edge. Any other feature that sticks out of the wall is refused, as is a route that leaves it.
 - A pipe or a cable with an odd diameter has its extra millimeter to the right of its route, or above.
-- Two features can't have the same name, even in different case.
+- Two features can't have the same name, even with different case, spacing or invisible characters.
 - Where features overlap, a pipe or a cable displaces a stud, a stud displaces a gap, steel displaces
   wood, and hotter water displaces cooler. Cables' heat adds up, and so does that of one
   cable where it runs back along itself.

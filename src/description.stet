@@ -26,7 +26,17 @@ pub type Noise = Degrees where 0 <= it <= 100, "must be 0 to 100"
 pub type Name = Text where is_one_line(it), "must be one line, and not blank"
 
 fn is_one_line(text: Str) -> Bool {
-  not unicode.trim(text).is_empty() and not text.chars.any(char => char.is_unsafe_to_print())
+  not name_key(text).is_empty() and not text.chars.any(char => char.is_unsafe_to_print())
+}
+
+// Names that read alike have the same key, whatever their case, spacing and invisible characters.
+pub fn name_key(name: Str) -> Text {
+  var visible = ""
+  for char in name.chars {
+    if not unicode.is_default_ignorable(char) { visible.push_char(char) }
+  }
+
+  unicode.name_key(unicode.words(visible).join(" "))
 }
 
 pub data Description {

@@ -1,6 +1,5 @@
 // Puts each feature in its place, and refuses a wall that couldn't be built.
-import unicode
-import ./description { Description, Feature, Length, Point, Position, Route }
+import ./description { Description, Feature, Length, Point, Position, Route, name_key }
 import ./geometry { Block, Shape, Span, Spot }
 import ./layout { fills, fits }
 
@@ -79,9 +78,7 @@ pub fn Wall.new(take described: Description) -> Wall {
 
 spec fn has_distinct_names(features: [Feature]) -> Bool {
   every i, feature in features {
-    every j in 0..i {
-      unicode.name_key(features[j].name()) != unicode.name_key(feature.name())
-    }
+    every j in 0..i { name_key(features[j].name()) != name_key(feature.name()) }
   }
 }
 
@@ -92,9 +89,7 @@ fn refuse_repeated_names(features: [Feature]) {
 
   var names = Set<Text>()
   for feature in features {
-    if not names.add(unicode.name_key(feature.name())) {
-      fail Refusal.repeated_name(feature.name())
-    }
+    if not names.add(name_key(feature.name())) { fail Refusal.repeated_name(feature.name()) }
   }
 }
 

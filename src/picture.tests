@@ -80,3 +80,10 @@ test "text wraps at spaces, and a long word shrinks to fit" {
   expect lines[0].text().contains("font-size='10.0'>one two<")
   expect lines[1].text().contains("font-size='5.0'>xx")
 }
+
+// In Helvetica this is 45 ems, or 1,080 units at the heading's size.
+test "a title in capitals that's wider than the page is wrapped" {
+  title = "MODULE 4: NORTH WALL OF A WOOD-FRAMED HOUSE ON A COLD WINDY MARCH MORNING"
+  svg = practice(Description { ..samples.winter_wall([]), title }, frame)
+  expect svg.count("font-size='24.0'") == 2
+}

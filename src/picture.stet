@@ -75,8 +75,15 @@ pub fn wrapped_text(text: Str, x: F64, top: F64, width: F64, size: F64) -> List<
   lines
 }
 
-// The viewer chooses the font, so this goes by a wide average letter.
-fn width_in_ems(text: Str) -> F64 { 0.56 * F64(unicode.display_width(text)) }
+// The viewer chooses the font, so this errs on the wide side of Helvetica.
+fn width_in_ems(text: Str) -> F64 {
+  text.char_list().sum(char => match char {
+    'M' | 'W' | 'm' | '@' | '%' => 1.02
+    'w' | '&' | '+' | '<' | '=' | '>' | '~' => 0.78
+    _ if unicode.is_upper(char) => 0.78
+    else => 0.56 * F64(unicode.char_width(char))
+  })
+}
 
 pub fn Page.svg(self) -> Text {
   height = (@bottom + margin).ceil()

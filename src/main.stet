@@ -80,6 +80,10 @@ fn run(options: Options) {
 
   // Both pages, and what's printed, come from one survey of the wall that was read.
   claim Survey.new.calls.size <= 1
+  claim before Wall.new(described) {
+    last description.parse returned parsed and identical(described, parsed)
+  }
+
   claim before Survey.new(surveyed, _) {
     last Wall.new returned built and identical(surveyed, built)
   }
@@ -103,6 +107,13 @@ fn run(options: Options) {
       and last answer_page.draw returned answer_sheet
       and answers == answer_sheet
   }
+
+  // What's printed is the list of answers, and a run only succeeds if it has saved and printed.
+  claim before io.write_stdout(printed) {
+    last sheet.as_text returned listed and printed == listed.bytes
+  }
+
+  claim if succeeds { save returned _ and io.write_stdout returned _ }
 
   built = read_wall(options.wall.path())
   cells = Grid(built, options.max_cells) catch e {

@@ -6,6 +6,13 @@
   blur" and not noticeable, so that no trainee is marked wrong for it. It gives both numbers.
 - **May two pipes, or two cables, share a cell?** The spec refuses only a pipe with a cable, so they
   may, as in a tee or a bundle.
+- **Should the sheet flag a verdict that's too close to call?** A verdict is that of the grid that
+  `cell_mm` sets. One 10 mm gap changes the surface by 0.054 °C with the default cells and 0.049 with
+  1 mm cells, so it's called noticeable against a noise of 0.05, and wouldn't be on a finer grid. The
+  sheet doesn't say so. It could mark such rows, or solve them again with finer cells, far more slowly.
+- **Should a feature count as noticeable if the colors hide it?** Verdicts go by temperatures. A
+  `scale_c` that cuts a feature off, or one so wide that a shade spans more than the noise, leaves it
+  noticeable on the sheet and unseen in the picture. The sheet could warn of that, or not count it.
 
 ## Rules that must always hold
 1. A pipe and a cable never share a cell. Such a wall is refused, and I'm told the names of both.

@@ -68,13 +68,19 @@ from the inside face. Layers go from the inside out, and are numbered from 1.
 
 ## How far to trust it
 
-The flow is steady, with no sun, drafts, moisture or reflections. Pipes and cables are square bars,
-and a gap or a layer of air is a closed air space. In the kitchen example, the default cells give studs, gaps and the
-loaded cable within 4% of what 5 mm cells give, but a pipe's effect can be off by about a
-fifth. If a verdict is that close, lower `cell_mm`.
+The flow is steady, with no sun, drafts, moisture or reflections. Pipes and cables are square bars.
+A gap or a layer of air is a closed air space, and two that lie back to back count as two, so they
+insulate better than one deep cavity would. No heat crosses the wall's edges, so a cable that runs
+along one looks up to twice as warm as it would in a wider wall.
+
+The cells' size can change a close verdict, either way. In the kitchen example, the default cells
+give studs, gaps and the loaded cable within 4% of what 5 mm cells give. But a narrow gap or a cable
+can be off by a tenth, and a pipe or any very faint effect by a quarter. With 50 mm cells it can be
+half or more. If a verdict is that close, lower `cell_mm`.
 
 On four cores the kitchen takes a second, or with 5 mm cells (7 million of them) a minute and 2.6 GB.
-A grid of over 10 million cells is refused unless you raise `--max-cells`.
+A grid of over 10 million cells is refused unless you raise `--max-cells`. Each core solves a wall of
+its own, so more cores take more memory.
 
 ## What's proved, and what's tested
 
@@ -83,11 +89,13 @@ Proved, for every description that has been read. Reading the JSON is only teste
 - **Places.** Each feature takes up just the space that was described, which is never empty. The
   cells fill the wall, each is wholly inside a feature or wholly outside it, and a feature gets just
   the cells inside it. src/layout.stet says what a description means.
+- **The limit on cells.** No grid is made that has more cells than `--max-cells`. That one within the
+  limit is never refused, and the count in the refusal, are only tested.
 - **Clashes.** A wall is accepted exactly when its names differ, its features fit, and no pipe meets
   a cable. If a clash is all that's wrong, that's the reason given. A clash that's reported is real,
   and carries the names of that pipe and that cable. No cell of the model has both a pipe's water
   and a cable's current. The wording of a refusal, the reasons given for other faults, and which
-  materials are insulation are only tested.
+  materials are insulation are only tested, as is which names count as the same.
 - **Verdicts.** An answer's surface number is the largest difference on the camera's face, rounded,
   between the solved wall and the same wall, on the same grid, without that one feature. Its blurred
   number is the largest of those differences after the lens. A feature is noticeable exactly when
@@ -96,9 +104,10 @@ Proved, for every description that has been read. Reading the JSON is only teste
 - **The list of answers** has exactly one entry for each feature described, in order. Printing and
   drawing that list are only tested.
 - **The files.** The trainee's picture, the answer sheet and the printed answers are made from one
-  survey, and no file changes until both pages are drawn. The old answers are removed first, then
-  the picture is saved, and then its answers. That this holds up against crashes, failing disks and
-  overlapping runs is only tested.
+  survey of the wall that was read, and a run only succeeds if it has saved and printed them. No file
+  changes until both pages are drawn. The old answers are removed first, then the picture is saved,
+  and then its answers. That this holds up against crashes, failing disks and overlapping runs is
+  only tested.
 
 The proofs don't say that a run finishes. A wall that's accepted can still have too many cells, or
 a heat flow that doesn't settle.
@@ -109,10 +118,11 @@ Only tested:
   the balance of energy in the whole wall and in each cell.
 - Which feature fills a cell where several overlap, and that each material's conductivity is in the
   real one's usual range.
-- Both of an answer's numbers, against deleting the feature from the description.
+- That a cavity passes heat as ISO 6946 lists, and that a cable's heat comes out where it runs.
+- Both of an answer's numbers, against deleting the feature from the description, with 1 mm cells.
+  With larger ones that also changes the grid, and so the numbers.
 - The blur and the noise, that both pages show the same picture, and that runs repeat.
-- The drawings: the colors and their scale, each feature's tracing, number and row, and that the
-  trainee's page names no feature or layer.
+- The drawings: the colors and their scale, each feature's tracing, number and row, that numbers
+  don't cover each other, that ASCII text fits, and that the trainee's page names no feature or layer.
 
-Checked at run time: the range of each number in a description, the number of cells, and that the
-heat flow has settled.
+Checked at run time: the range of each number in a description, and that the heat flow has settled.

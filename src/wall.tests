@@ -1,4 +1,3 @@
-import arrays
 import ./description { Cable, Gap, Pipe, Stud }
 import ./samples { winter_wall }
 
@@ -61,8 +60,8 @@ fn as_seen(keys: [Keystroke]) -> List<Text> {
 }
 
 test "two names are accepted just when a reader can tell them apart" (keys: [[Keystroke; 3]; 2]) {
-  [first, second] = arrays.map(keys, name => "x{name.map(key => key.typed).join("")}y")
-  outcome = refusal([samples.stud(first, 0), samples.stud(second, 100)])
+  names = keys.map(name => "x{name.map(key => key.typed).join("")}y")
+  outcome = refusal([samples.stud(names[0], 0), samples.stud(names[1], 100)])
   expect (outcome == "accepted") == (as_seen(keys[0]) != as_seen(keys[1]))
 }
 

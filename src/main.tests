@@ -166,3 +166,52 @@ test "whatever fails, answers are never left with another wall's picture" with s
     }
   })
 }
+
+// Checks the table of answers and the lines below it, for a low wall of insulated brick.
+fn expect_answers(width_mm: Int, settings: Str, features: [Str], expected: Str) {
+  wall = """
+    \{"width_mm": {width_mm}, "height_mm": 300, "inside_c": 21, "outside_c": -5,
+    "layers": [
+      \{"material": "drywall", "thickness_mm": 13},
+      \{"material": "fiberglass", "thickness_mm": 90},
+      \{"material": "brick", "thickness_mm": 100}
+    ],
+    "features": [{features.join(", ")}], "camera": \{{settings}}}
+    """
+
+  scenarios.run(main, autostart: false, files: [("wall.json", wall)], () => {
+    result = run_command("wall.json -o out")
+    expect result.exit_code == 0 and result.stderr == ""
+    expect result.stdout.cut_text("\n\n").1 == "{expected}\n"
+  })
+}
+
+fn stud(name: Str, left_mm: Int) -> Text {
+  """
+    \{"kind": "stud", "name": "{name}", "layer": 2, "left_mm": {left_mm}}
+    """
+}
+
+fn missing_batt(width_mm: Int) -> Text {
+  """
+    \{"kind": "gap", "name": "Missing batt", "layer": 2, "left_mm": 0, "width_mm": {width_mm}}
+    """
+}
+
+fn cable(name: Str, route_mm: Str, amps: F64, depth_mm: Int = 20) -> Text {
+  """
+    \{"kind": "cable", "name": "{name}", "route_mm": {route_mm}, "depth_mm": {depth_mm}, "amps": {amps}}
+    """
+}
+
+test "a cable in a batt that's colder than the whole scale is lost in colors" with scenarios {
+  features = [stud("Stud", 900), missing_batt(600), cable("Heater", "[[300, 0], [300, 300]]", 12.0)]
+  expect_answers(1200, `"scale_c": [18.5, 20.5]`, features, """
+    No.  Feature       What it is                Surface °C  Blurred °C  Verdict
+      1  Stud          wood stud in layer 2          -1.238      -1.132  noticeable
+      2  Missing batt  no insulation in layer 2      -6.348      -6.170  noticeable
+      3  Heater        12 A cable, 20 mm deep        +1.391      +1.245  lost in colors
+
+    2 of 3 hidden features could be noticed.
+    """)
+}

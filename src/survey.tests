@@ -1,4 +1,5 @@
-import ./description { Cable, Camera, Description, Feature, Side }
+import ./description { Cable, Camera, Description, Feature, ScaleEnds, Side, Tenths }
+import ./picture
 import ./samples { Sketch, winter_wall }
 
 fn surveyed(described: Description) -> Survey {
@@ -116,4 +117,77 @@ test "the seed changes the picture, and never an answer" (sketches: [Sketch; 3])
   second = surveyed(described)
   expect first.answers == second.answers
   expect first.picture != second.picture
+}
+
+// A scale to generate. It starts between -10 and 30 °C, and spans from 0.1 to 409.6 °C.
+data ScaleSketch { low_tenths: LowTenths, doublings: Doublings }
+type LowTenths = Int where -100 <= it <= 300
+type Doublings = Int where 0 <= it <= 12
+
+fn ScaleSketch.ends(self) -> ScaleEnds {
+  (Tenths.units(@low_tenths), Tenths.units(@low_tenths + (1 << @doublings)))
+}
+
+// The blurred pictures with a feature and without it, on one grid and with no noise.
+fn pictures_of(feature: Int, described: Description) -> (Frame, Frame) {
+  built = Wall(described)
+  cells = Grid(built)
+  whole = heat.solve(described, cells, built.hidden)
+  others = built.hidden[..feature] + built.hidden[feature + 1..]
+  without = heat.solve(described, cells, others, whole.cells)
+  (lens, side) = (Lens(described, cells), described.camera.side)
+  (lens.view(whole.face(side)), lens.view(without.face(side)))
+}
+
+test "whatever the scale, the trainee's page would look different without a noticeable feature" (
+  sketches: [Sketch; 3],
+  scale: ScaleSketch,
+  side: Side,
+) {
+  var described = samples.sketched_wall(samples.buildable(sketches))
+  described.camera = Camera { ..described.camera, side, scale_c: scale.ends() }
+  for i, verdict in surveyed(described).verdicts() {
+    if verdict != :noticeable { continue }
+
+    (with_it, without) = pictures_of(i, described)
+    looks_different = picture.practice(described, with_it) != picture.practice(described, without)
+    expect looks_different
+  }
+}
+
+test "a scale only loses the noticeable features that change it by no more than the noise or a shade" (
+  sketches: [Sketch; 3],
+  scale: ScaleSketch,
+  side: Side,
+  noise_units: u8,
+) {
+  var described = samples.sketched_wall(samples.buildable(sketches))
+  described.camera = Camera { ..described.camera, side, noise_c: Degrees.units(noise_units) }
+  unscaled = surveyed(described)
+  described.camera.scale_c = scale.ends()
+  scaled = surveyed(described)
+  expect scaled.picture == unscaled.picture
+
+  (low, high) = (F64(scale.ends().0.units) / 10.0, F64(scale.ends().1.units) / 10.0)
+  for i, answer in scaled.answers {
+    plain = unscaled.answers[i]
+    expect answer.effect.on_surface == plain.effect.on_surface
+    expect answer.effect.after_blur == plain.effect.after_blur
+
+    (with_it, without) = pictures_of(i, described)
+    peak = peak_change(
+      with_it.celsius.map(pixel => min(max(pixel, low), high)),
+      without.celsius.map(pixel => min(max(pixel, low), high)),
+    ) else panic("a picture's temperatures are finite")
+    thousandths = F64(peak.units.abs())
+    one_shade = 100.0 * F64(1 << scale.doublings) / 256.0
+    is_hidden = thousandths <= F64(noise_units) or thousandths <= one_shade
+    expect plain.verdict.words != "lost in colors"
+    expect answer.verdict.words
+      == if plain.verdict == :noticeable and is_hidden {
+        "lost in colors"
+      } else {
+        plain.verdict.words
+      }
+  }
 }

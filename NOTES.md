@@ -10,9 +10,6 @@
   `cell_mm` sets. One 10 mm gap changes the surface by 0.054 °C with the default cells and 0.049 with
   1 mm cells, so it's called noticeable against a noise of 0.05, and wouldn't be on a finer grid. The
   sheet doesn't say so. It could mark such rows, or solve them again with finer cells, far more slowly.
-- **Should a feature count as noticeable if the colors hide it?** Verdicts go by temperatures. A
-  `scale_c` that cuts a feature off, or one so wide that a shade spans more than the noise, leaves it
-  noticeable on the sheet and unseen in the picture. The sheet could warn of that, or not count it.
 
 ## Rules that must always hold
 1. A pipe and a cable never share a cell. Such a wall is refused, and I'm told the names of both.
@@ -23,6 +20,8 @@
 5. The practice picture doesn't give the answers away, and never lies beside another wall's answers.
 6. The same description always makes the same picture, and the luck of the noise never changes an
    answer.
+7. A feature that `scale_c` hides is never called noticeable, and no `scale_c` makes a feature
+   noticeable that wouldn't be without it.
 
 ## Other rules that a user would notice
 - The grid is cut along every face of every feature. So a pipe and a cable that only touch are
@@ -39,7 +38,7 @@
 - A change is rounded to 0.001 °C before it's compared with the noise, and a tie isn't noticeable.
 - A change's sign is that of the spot where it's largest, so a cold stud can be listed as warming
   the wall where it carries a hot pipe's heat.
-- `scale_c` only changes the colors, and never a verdict. Without it the scale spans at least 2 °C.
+- Without `scale_c`, the scale spans at least 2 °C.
 - On the answer sheet's picture, a number that would cover another steps aside, and a short line
   joins it to its feature. Numbers only overlap if the picture has no room left.
 - No heat crosses the wall's four edges. A picture from outside is mirrored left to right.

@@ -18,9 +18,16 @@ is compared with the camera's noise.
 
 | Verdict | The change is |
 |-|-|
-| noticeable | more than the noise, even after the blur |
+| noticeable | more than the noise, even after the blur, and not hidden by `scale_c` |
+| lost in colors | more than the noise, even after the blur, but hidden by `scale_c` |
 | lost in blur | more than the noise on the wall, but not after the blur |
 | lost in noise | no more than the noise |
+
+Only a wall with `scale_c` can lose a feature in colors. The blurred pictures with and without the
+feature are compared, free of noise, and a temperature beyond the scale counts as the end that it
+passes. The largest difference at any pixel, rounded to 0.001 °C, has to be more than the noise, and
+more than one shade, which is 1/256 of the scale's span. A tie is lost. The sheet's two temperatures
+don't depend on the scale.
 
 It exits with 1 if the wall is refused, 2 for a wrong command line or a file that can't be read, and
 3 if the output can't be written.
@@ -64,7 +71,8 @@ from the inside face. Layers go from the inside out, and are numbered from 1.
   to the near side. A pipe and a cable that claim the same cell are refused, with both named.
 - The noise and the blur are standard deviations.
 - The colors reach from the coldest pixel to the hottest. To bring out a faint mark beside a strong
-  one, narrow them as on a real camera, with `"scale_c": [18.5, 20.5]`.
+  one, narrow them as on a real camera, with `"scale_c": [18.5, 20.5]`. A feature that this
+  cuts off altogether is lost in colors.
 
 ## How far to trust it
 
@@ -72,6 +80,10 @@ The flow is steady, with no sun, drafts, moisture or reflections. Pipes and cabl
 A gap or a layer of air is a closed air space, and two that lie back to back count as two, so they
 insulate better than one deep cavity would. No heat crosses the wall's edges, so a cable that runs
 along one looks up to twice as warm as it would in a wider wall.
+
+One pixel is enough to make a feature noticeable, so a faint mark beside a strong one can pass and
+still be hard to see by eye. Without `scale_c` the colors aren't judged at all, however far a very
+hot feature stretches them.
 
 The cells' size can change a close verdict, either way. In the kitchen example, the default cells
 give studs, gaps and the loaded cable within 4% of what 5 mm cells give. But a narrow gap or a cable
@@ -99,8 +111,9 @@ Proved, for every description that has been read. Reading the JSON is only teste
 - **Verdicts.** An answer's surface number is the largest difference on the camera's face, rounded,
   between the solved wall and the same wall, on the same grid, without that one feature. Its blurred
   number is the largest of those differences after the lens. A feature is noticeable exactly when
-  both exceed the noise. That the solver gives the true temperatures of that face, and the lens the
-  true blur, is only tested.
+  both exceed the noise and no `scale_c` hides it, by the rule above. It's lost in colors exactly when
+  both do and the scale hides it. That the solver gives the true temperatures of that face, and the
+  lens the true blur, is only tested, as is turning `scale_c` into the ends that the picture uses.
 - **The list of answers** has exactly one entry for each feature described, in order. Printing and
   drawing that list are only tested.
 - **The files.** The trainee's picture, the answer sheet and the printed answers are made from one
@@ -121,6 +134,8 @@ Only tested:
 - That a cavity passes heat as ISO 6946 lists, and that a cable's heat comes out where it runs.
 - Both of an answer's numbers, against deleting the feature from the description, with 1 mm cells.
   With larger ones that also changes the grid, and so the numbers.
+- That the trainee's page would look different without a feature that's noticeable on its scale,
+  that `scale_c` changes neither of an answer's numbers, and that the seed changes no answer.
 - The blur and the noise, that both pages show the same picture, and that runs repeat.
 - The drawings: the colors and their scale, each feature's tracing, number and row, that numbers
   don't cover each other, that ASCII text fits, and that the trainee's page names no feature or layer.

@@ -28,8 +28,8 @@ type Dot { x: F64, y: F64 }
 type Pen { color: Str, dashes: Str }
 
 table pen_for(verdict: Verdict) -> Pen {
-  :noticeable                     => Pen { color: "#5ff5d2", dashes: "none" }
-  :lost_in_blur or :lost_in_noise => Pen { color: "#ffffff", dashes: "6 5" }
+  :noticeable                                        => Pen { color: "#5ff5d2", dashes: "none" }
+  :lost_in_blur or :lost_in_noise or :lost_in_colors => Pen { color: "#ffffff", dashes: "6 5" }
 }
 
 pub fn draw(described: Description, survey: Survey) -> Text {

@@ -12,8 +12,12 @@ fn surveyed(described: Description) -> Survey {
 
 type FewSketches = List<Sketch> where it.size <= 12
 
-test "both sheets have every feature exactly once, with its own verdict" (sketches: FewSketches) {
-  described = Description { ..samples.sketched_wall(sketches), cell_mm: 200 }
+test "both sheets have every feature exactly once, with its own verdict" (
+  sketches: FewSketches,
+  has_scale: Bool,
+) {
+  var described = Description { ..samples.sketched_wall(sketches), cell_mm: 200 }
+  if has_scale { described.camera.scale_c = (18.5, 20.5) }
   found = surveyed(described) catch wall.Refusal(:clash(_, _, _)) { return }
   (svg, text) = (draw(described, found), sheet.as_text(described, found.answers))
   expect svg.count("stroke-dasharray") == sketches.size
@@ -35,7 +39,11 @@ fn made_up_survey(described: Description, verdicts: [Verdict]) -> Survey {
     picture: Frame { width: 1, height: 1, celsius: [20.0] },
     answers: List.filled_by(hidden.size, i => Answer {
       placed: hidden[i],
-      effect: Effect { on_surface: Degrees.units(101 + i), after_blur: Degrees.units(-201 - i) },
+      effect: Effect {
+        on_surface: Degrees.units(101 + i),
+        after_blur: Degrees.units(-201 - i),
+        within_scale: Degrees.units(301 + i),
+      },
       verdict: verdicts[i % verdicts.size],
     }),
   }
@@ -147,6 +155,7 @@ test "the table has each feature's own numbers, under the right headings" {
     samples.stud("Post", 0),
     samples.pipe("Riser", 100, 20),
     samples.gap("Hole", 150, 50),
+    samples.stud("Jamb", 40),
   ])
 
   svg = draw(described, made_up_survey(described, Verdict.all))
@@ -156,10 +165,11 @@ test "the table has each feature's own numbers, under the right headings" {
     "|Oven|16 A cable, 40 mm deep|+0.101|-0.201|noticeable",
     "|Post|wood stud in layer 2|+0.102|-0.202|lost in blur",
     "|Riser|60 °C pipe, 20 mm deep|+0.103|-0.203|lost in noise",
-    "|Hole|no insulation in layer 2|+0.104|-0.204|noticeable",
+    "|Hole|no insulation in layer 2|+0.104|-0.204|lost in colors",
+    "|Jamb|wood stud in layer 2|+0.105|-0.205|noticeable",
   ]
-  expect between(svg, `text-anchor="middle">`, "<")[4..] == ["1", "2", "3", "4"]
-  expect svg.contains(">2 of 4 hidden features could be noticed.<")
+  expect between(svg, `text-anchor="middle">`, "<")[5..] == ["1", "2", "3", "4", "5"]
+  expect svg.contains(">2 of 5 hidden features could be noticed.<")
 }
 
 test "the sheet gives the layers, a stud's material, and the meaning of the lines" {
@@ -169,6 +179,7 @@ test "the sheet gives the layers, a stud's material, and the meaning of the line
   expect svg.contains(">Layers from the inside: 12 mm drywall, 60 mm fiberglass, 13 mm plywood.<")
   expect svg.contains(">steel stud in layer 2<")
   expect svg.contains(">Solid lines trace what could be noticed, and dashed lines what couldn")
+  expect between(svg, "font-size='13.0'>", "<").join(" ").contains("A feature is lost in colors if")
 }
 
 test "no answer is written over another, or off the page, even with long names" {

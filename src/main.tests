@@ -215,3 +215,65 @@ test "a cable in a batt that's colder than the whole scale is lost in colors" wi
     2 of 3 hidden features could be noticed.
     """)
 }
+
+test "a cable that comes out of such a batt is noticeable" with scenarios {
+  features = [
+    stud("Stud", 900),
+    missing_batt(600),
+    cable("Heater", "[[300, 0], [300, 150], [750, 150]]", 10.0),
+  ]
+  expect_answers(1200, `"scale_c": [18.5, 20.5]`, features, """
+    No.  Feature       What it is                Surface °C  Blurred °C  Verdict
+      1  Stud          wood stud in layer 2          -1.237      -1.131  noticeable
+      2  Missing batt  no insulation in layer 2      -5.992      -5.923  noticeable
+      3  Heater        10 A cable, 20 mm deep        +1.730      +1.505  noticeable
+
+    3 of 3 hidden features could be noticed.
+    """)
+}
+
+test "a scale that misses the wall only loses what would have been noticeable" with scenarios {
+  features = [stud("Stud", 100), cable("Doorbell", "[[450, 0], [450, 300]]", 0.5, 90)]
+  expect_answers(600, `"scale_c": [30, 40]`, features, """
+    No.  Feature   What it is               Surface °C  Blurred °C  Verdict
+      1  Stud      wood stud in layer 2         -1.240      -1.136  lost in colors
+      2  Doorbell  0.5 A cable, 90 mm deep      -0.010      -0.010  lost in noise
+
+    0 of 2 hidden features could be noticed.
+    """)
+}
+
+test "a scale that's very wide loses a change of less than a shade" with scenarios {
+  features = [stud("Stud", 450), missing_batt(200)]
+  expect_answers(600, `"scale_c": [-100, 300]`, features, """
+    No.  Feature       What it is                Surface °C  Blurred °C  Verdict
+      1  Stud          wood stud in layer 2          -1.238      -1.133  lost in colors
+      2  Missing batt  no insulation in layer 2      -5.188      -5.186  noticeable
+
+    1 of 2 hidden features could be noticed.
+    """)
+}
+
+test "a feature that the scale only partly cuts off is noticeable" with scenarios {
+  features = [stud("Stud", 281)]
+  expect_answers(600, `"scale_c": [19.6, 22]`, features, """
+    No.  Feature  What it is            Surface °C  Blurred °C  Verdict
+      1  Stud     wood stud in layer 2      -1.247      -1.141  noticeable
+
+    1 of 1 hidden feature could be noticed.
+    """)
+}
+
+test "a pipe in a wall that's warmer than the whole scale is lost in colors" with scenarios {
+  features = [
+    missing_batt(200),
+    `{"kind": "pipe", "name": "Hot feed", "route_mm": [[450, 0], [450, 300]], "depth_mm": 40, "water_c": 55}`,
+  ]
+  expect_answers(600, `"scale_c": [14, 19.5]`, features, """
+    No.  Feature       What it is                Surface °C  Blurred °C  Verdict
+      1  Missing batt  no insulation in layer 2      -5.181      -5.179  noticeable
+      2  Hot feed      55 °C pipe, 40 mm deep        +3.417      +3.226  lost in colors
+
+    1 of 2 hidden features could be noticed.
+    """)
+}

@@ -2,7 +2,7 @@
 // orange to white.
 import colors { Color }
 import ./camera { Frame }
-import ./description { ScaleEnds }
+import ./description { Degrees, ScaleEnds }
 
 pub const shade_count = 256
 pub type Shade = Int where 0 <= it < shade_count
@@ -48,6 +48,14 @@ pub fn Scale.fitting(frame: Frame) -> Scale {
 pub fn Scale.between(ends: ScaleEnds) -> Scale {
   Scale { low: F64(ends.0.units) / 10.0, high: F64(ends.1.units) / 10.0 }
 }
+
+// How much of a scale one shade covers. It's rounded down, so a change in whole thousandths of a
+// degree is more than this just when it's more than a shade.
+pub fn shade_width(ends: ScaleEnds) -> Degrees {
+  Degrees.units(100 * (ends.1 - ends.0).units / shade_count)
+}
+
+pub fn Scale.clamp(self, celsius: F64) -> F64 { celsius.clamp(@low, @high) }
 
 // Returns how far up the scale a temperature is, from 0 to 1.
 pub fn Scale.fraction(self, celsius: F64) -> F64 { (celsius - @low) / (@high - @low) }

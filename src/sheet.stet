@@ -13,7 +13,9 @@ pub table Column | heading: Str | is_number: Bool {
 }
 
 pub const key = "The two temperatures are the most that a feature warms (+) or cools (-) any part "
-  + "of the surface, before and after the camera's blur. Both have to exceed the camera's noise."
+  + "of the surface, before and after the camera's blur. Both have to exceed the camera's noise. "
+  + "A feature is lost in colors if they do, but the picture's scale hides it: what's left of its "
+  + "change between the scale's ends is no more than the noise, or no more than one shade."
 
 pub fn cell(column: Column, index: Int, answer: Answer) -> Text {
   match column {

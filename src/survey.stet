@@ -2,20 +2,27 @@
 // without each one.
 import parallel
 import ./camera { Frame, Lens }
-import ./description { Degrees, Noise }
+import ./description { Camera, Degrees, ScaleEnds }
 import ./grid { Grid }
 import ./heat { Temperatures }
+import ./palette { Scale }
 import ./wall { Placed, Wall }
 
 pub table Verdict | words: Str {
   noticeable      | "noticeable"
   lost_in_blur    | "lost in blur"
   lost_in_noise   | "lost in noise"
+  lost_in_colors  | "lost in colors"
 }
 
 // The largest change that a feature makes anywhere on the camera's face of the wall, before and
 // after the blur. It's positive if the feature warms the face.
-pub data Effect { on_surface: Degrees, after_blur: Degrees }
+pub data Effect {
+  on_surface: Degrees,
+  after_blur: Degrees,
+  // What's left after the blur, once `scale_c` has cut off what's beyond it.
+  within_scale: Degrees,
+}
 
 pub data Answer { placed: Placed, effect: Effect, verdict: Verdict }
 
@@ -35,9 +42,10 @@ pub fn Survey.new(wall: Wall, grid: Grid) -> Survey {
   claim if succeeds {
     whole = heat.solve(wall.description, grid, wall.hidden)
     lens = Lens(wall.description, grid)
+    picture = lens.view(whole.face(wall.description.camera.side))
     every i, answer in result.answers {
       identical(answer.placed, wall.hidden[i])
-        and is_effect_of(answer.effect, i, wall, grid, lens, whole)
+        and is_effect_of(answer.effect, i, wall, grid, lens, whole, picture)
     }
   }
 
@@ -50,22 +58,24 @@ pub fn Survey.new(wall: Wall, grid: Grid) -> Survey {
     }
   }
 
-  // Nor one that the blur hides, but every other change counts.
+  // Nor one that the blur or the colors hide, but every other change counts. So a scale can only
+  // turn a noticeable feature into one that's lost in colors.
   claim if succeeds {
     every answer in result.answers {
-      (answer.verdict == :noticeable) == shows(answer.effect, wall.description.camera.noise_c)
+      is_verdict_on(answer.verdict, answer.effect, wall.description.camera)
     }
   }
 
   settings = wall.description.camera
   lens = Lens(wall.description, grid)
   whole = heat.solve(wall.description, grid, wall.hidden)
+  picture = lens.view(whole.face(settings.side))
   answers = parallel.filled_by(wall.hidden.size, i => {
-    effect = effect_of(i, wall, grid, lens, whole)
-    Answer { placed: wall.hidden[i], effect, verdict: judge(effect, settings.noise_c) }
+    effect = effect_of(i, wall, grid, lens, whole, picture)
+    Answer { placed: wall.hidden[i], effect, verdict: judge(effect, settings) }
   })
 
-  Survey { picture: lens.view(whole.face(settings.side)).with_noise(settings), answers }
+  Survey { picture: picture.with_noise(settings), answers }
 }
 
 spec fn exceeds(change: Degrees, noise: Degrees) -> Bool { not (-noise <= change <= noise) }
@@ -74,16 +84,45 @@ spec fn shows(effect: Effect, noise: Degrees) -> Bool {
   exceeds(effect.on_surface, noise) and exceeds(effect.after_blur, noise)
 }
 
-fn judge(effect: Effect, noise: Noise) -> Verdict {
-  claim (result == :lost_in_noise) == not exceeds(effect.on_surface, noise)
-  claim (result == :noticeable) == shows(effect, noise)
+// A shade is 1/256 of the scale's span. A change is in thousandths, and the ends are in tenths.
+spec fn exceeds_a_shade(change: Degrees, ends: ScaleEnds) -> Bool {
+  span = 100 * (ends.1.units - ends.0.units)
+  not (-span <= 256 * change.units <= span)
+}
 
+spec fn colors_hide(effect: Effect, settings: Camera) -> Bool {
+  settings.scale_c is some(ends)
+    and not (exceeds(effect.within_scale, settings.noise_c)
+      and exceeds_a_shade(effect.within_scale, ends))
+}
+
+spec fn is_verdict_on(verdict: Verdict, effect: Effect, settings: Camera) -> Bool {
+  noise = settings.noise_c
+  match verdict {
+    :noticeable => shows(effect, noise) and not colors_hide(effect, settings)
+    :lost_in_colors => shows(effect, noise) and colors_hide(effect, settings)
+    :lost_in_blur => exceeds(effect.on_surface, noise) and not exceeds(effect.after_blur, noise)
+    :lost_in_noise => not exceeds(effect.on_surface, noise)
+  }
+}
+
+fn judge(effect: Effect, settings: Camera) -> Verdict {
+  claim is_verdict_on(result, effect, settings)
+
+  noise = settings.noise_c
   if effect.on_surface.abs() <= noise { return :lost_in_noise }
-  if effect.after_blur.abs() <= noise { :lost_in_blur } else { :noticeable }
+  if effect.after_blur.abs() <= noise { return :lost_in_blur }
+
+  ends = settings.scale_c else return :noticeable
+  if effect.within_scale.abs() <= max(noise, palette.shade_width(ends)) {
+    :lost_in_colors
+  } else {
+    :noticeable
+  }
 }
 
 // The effect is the peak difference between the whole wall and the one that lacks just this
-// feature.
+// feature. `picture` is the whole wall through the lens, with no noise.
 spec fn is_effect_of(
   effect: Effect,
   feature: Int,
@@ -91,6 +130,7 @@ spec fn is_effect_of(
   grid: Grid,
   lens: Lens,
   whole: Temperatures,
+  picture: Frame,
 ) -> Bool {
   opaque
 
@@ -103,7 +143,15 @@ spec fn is_effect_of(
         whole.cells,
       ) returns without {
     change = difference(whole.face(side), without.face(side))
-    is_peak(effect.on_surface, change) and is_peak(effect.after_blur, lens.view(change).celsius)
+    is_peak(effect.on_surface, change)
+      and is_peak(effect.after_blur, lens.view(change).celsius)
+      and match wall.description.camera.scale_c {
+        some(ends) => is_peak(
+          effect.within_scale,
+          difference_within(Scale.between(ends), picture, lens.view(without.face(side))),
+        )
+        none => effect.within_scale == effect.after_blur
+      }
   } else {
     false
   }
@@ -111,15 +159,31 @@ spec fn is_effect_of(
 
 // The wall without the feature keeps the same grid, so that a change of cells can't pass for a
 // change of temperature.
-fn effect_of(feature: Int, wall: Wall, grid: Grid, lens: Lens, whole: Temperatures) -> Effect {
+fn effect_of(
+  feature: Int,
+  wall: Wall,
+  grid: Grid,
+  lens: Lens,
+  whole: Temperatures,
+  picture: Frame,
+) -> Effect {
   proved require 0 <= feature < wall.hidden.size
-  claim if succeeds { is_effect_of(result, feature, wall, grid, lens, whole) }
+  claim if succeeds {
+    is_effect_of(result, feature, wall, grid, lens, whole, picture)
+  }
 
   others = wall.hidden[..feature] + wall.hidden[feature + 1..]
   without = heat.solve(wall.description, grid, others, whole.cells)
   side = wall.description.camera.side
   change = difference(whole.face(side), without.face(side))
-  Effect { on_surface: largest(change), after_blur: largest(lens.view(change).celsius) }
+  after_blur = largest(lens.view(change).celsius)
+  within_scale = match wall.description.camera.scale_c {
+    some(ends) =>
+      largest(difference_within(Scale.between(ends), picture, lens.view(without.face(side))))
+    none => after_blur
+  }
+
+  Effect { on_surface: largest(change), after_blur, within_scale }
 }
 
 fn difference(with_feature: [F64], without: [F64]) -> List<F64> {
@@ -127,6 +191,34 @@ fn difference(with_feature: [F64], without: [F64]) -> List<F64> {
   claim every at, change in result { identical(change, with_feature[at] - without[at]) }
 
   List.filled_by(with_feature.size, at => with_feature[at] - without[at])
+}
+
+// A temperature beyond the scale counts as the end that it passes.
+spec fn as_shown(celsius: F64, scale: Scale) -> F64 {
+  if celsius < scale.low { scale.low } else if celsius > scale.high { scale.high } else { celsius }
+}
+
+fn difference_within(scale: Scale, with_feature: Frame, without: Frame) -> List<F64> {
+  claim result.size == with_feature.celsius.size
+  claim every at, change in result {
+    identical(
+      change,
+      as_shown(with_feature.celsius[at], scale) - as_shown(without.celsius[at], scale),
+    )
+  }
+
+  // A pixel that stays off one end of the scale is the same flat color, so it's no sign of
+  // anything.
+  claim every at, change in result {
+    (a, b) = (with_feature.celsius[at], without.celsius[at])
+    is_off_one_end = (a <= scale.low and b <= scale.low) or (a >= scale.high and b >= scale.high)
+    if is_off_one_end and scale.low.is_finite() and scale.high.is_finite() { change == 0.0 }
+  }
+
+  List.filled_by(
+    with_feature.celsius.size,
+    at => scale.clamp(with_feature.celsius[at]) - scale.clamp(without.celsius[at]),
+  )
 }
 
 // It's one of the changes, rounded, and no other is larger, whether warm or cold.

@@ -16,9 +16,24 @@ fn Survey.verdicts(self) -> List<Verdict> { @answers.map(answer => answer.verdic
 test "a change that only equals the noise isn't noticeable, warm or cold" {
   (tie, more) =
     each((Degrees.units(50), Degrees.units(51)), (Degrees.units(-50), Degrees.units(-51)))
-  expect judge(Effect { on_surface: tie, after_blur: tie }, 0.05) == :lost_in_noise
-  expect judge(Effect { on_surface: more, after_blur: tie }, 0.05) == :lost_in_blur
-  expect judge(Effect { on_surface: more, after_blur: more }, 0.05) == :noticeable
+  settings = Camera { noise_c: 0.05 }
+  expect judge(Effect { on_surface: tie, after_blur: tie, within_scale: tie }, settings)
+    == :lost_in_noise
+  expect judge(Effect { on_surface: more, after_blur: tie, within_scale: tie }, settings)
+    == :lost_in_blur
+  expect judge(Effect { on_surface: more, after_blur: more, within_scale: more }, settings)
+    == :noticeable
+}
+
+test "a change within the scale has to be more than both the noise and a shade, warm or cold" {
+  // The noise is 0.05, and the shades are 0.0078125, exactly 0.1, and 0.10078125.
+  (high_tenths, most_lost) = each((20, 50), (256, 100), (258, 100))
+  settings = Camera { scale_c: (Tenths.units(0), Tenths.units(high_tenths)) }
+  sign = each(1, -1)
+  lost = Effect { on_surface: 5, after_blur: 4, within_scale: Degrees.units(sign * most_lost) }
+  seen = Effect { ..lost, within_scale: Degrees.units(sign * (most_lost + 1)) }
+  expect judge(lost, settings) == :lost_in_colors
+  expect judge(seen, settings) == :noticeable
 }
 
 // The wall passes 25 / 1.818 W/m² with its insulation, and 25 / 0.50149 without. The two air films
@@ -26,7 +41,8 @@ test "a change that only equals the noise isn't noticeable, warm or cold" {
 test "a gap's effect on each face matches a sum done by hand" {
   (side, change) = each((Side.inside, Degrees.units(-4693)), (Side.outside, Degrees.units(1444)))
   survey = seen_by(Camera { side }, [samples.gap("Gap", 0, 200)])
-  expect survey.answers[0].effect == Effect { on_surface: change, after_blur: change }
+  expect survey.answers[0].effect
+    == Effect { on_surface: change, after_blur: change, within_scale: change }
 }
 
 // Wood insulates better than an empty cavity, which is how an inspector knows that it's empty.
@@ -110,8 +126,12 @@ test "a feature that another one covers changes nothing, and is still listed" {
   expect survey.verdicts() == [:noticeable, :lost_in_noise]
 }
 
-test "the seed changes the picture, and never an answer" (sketches: [Sketch; 3]) {
+test "the seed changes the picture, and never an answer" (
+  sketches: [Sketch; 3],
+  scale: ScaleSketch?,
+) {
   var described = samples.sketched_wall(sketches)
+  described.camera.scale_c = scale?.ends()
   first = surveyed(described) catch wall.Refusal(:clash(_, _, _)) { return }
   described.camera.seed += 1
   second = surveyed(described)
@@ -182,12 +202,12 @@ test "a scale only loses the noticeable features that change it by no more than 
     thousandths = F64(peak.units.abs())
     one_shade = 100.0 * F64(1 << scale.doublings) / 256.0
     is_hidden = thousandths <= F64(noise_units) or thousandths <= one_shade
-    expect plain.verdict.words != "lost in colors"
-    expect answer.verdict.words
+    expect plain.verdict != :lost_in_colors
+    expect answer.verdict
       == if plain.verdict == :noticeable and is_hidden {
-        "lost in colors"
+        Verdict.lost_in_colors
       } else {
-        plain.verdict.words
+        plain.verdict
       }
   }
 }

@@ -1,15 +1,7 @@
 # Notes
 
 ## Open questions about the spec
-- **Is beating the noise enough to be noticeable?** The spec says "only if". A narrow mark can beat
-  the noise on the wall and still be blurred below it in the picture. The sheet calls that "lost in
-  blur" and not noticeable, so that no trainee is marked wrong for it. It gives both numbers.
-- **May two pipes, or two cables, share a cell?** The spec refuses only a pipe with a cable, so they
-  may, as in a tee or a bundle.
-- **Should the sheet flag a verdict that's too close to call?** A verdict is that of the grid that
-  `cell_mm` sets. One 10 mm gap changes the surface by 0.054 °C with the default cells and 0.049 with
-  1 mm cells, so it's called noticeable against a noise of 0.05, and wouldn't be on a finer grid. The
-  sheet doesn't say so. It could mark such rows, or solve them again with finer cells, far more slowly.
+None.
 
 ## Rules that must always hold
 1. A pipe and a cable never share a cell. Such a wall is refused, and I'm told the names of both.
@@ -18,14 +10,15 @@
 3. Every feature that I hid is on the answer sheet exactly once.
 4. The temperatures are those of real heat flow: what goes into the wall comes out of it.
 5. The practice picture doesn't give the answers away, and never lies beside another wall's answers.
-6. The same description always makes the same picture, and the luck of the noise never changes an
-   answer.
+6. The same description always makes the same picture, and the luck of the noise never changes a
+   verdict, or whether it's marked as close.
 7. A feature that `scale_c` hides is never called noticeable, and no `scale_c` makes a feature
    noticeable that wouldn't be without it.
 
 ## Other rules that a user would notice
 - The grid is cut along every face of every feature. So a pipe and a cable that only touch are
   accepted, and a 1 mm overlap is refused, whatever `cell_mm` is. The first clash is the one named.
+- Two pipes, or two cables, may share a cell, as in a tee or a bundle.
 - A repeated name, or a feature that doesn't fit, is reported before any clash.
 - A pipe or a cable reaches half its diameter past each end of its route, and is cut off at the
   wall's edge. Any other feature that sticks out of the wall is refused, as is a route that leaves it.
@@ -36,6 +29,9 @@
   cable where it runs back along itself.
 - Features are taken out one at a time, so one that another wholly duplicates isn't noticeable.
 - A change is rounded to 0.001 °C before it's compared with the noise, and a tie isn't noticeable.
+- A feature that's lost in blur isn't noticeable, though it beats the noise on the wall.
+- A verdict that's marked as close is counted and traced as it would be without the mark, and
+  nothing is solved again for it.
 - A change's sign is that of the spot where it's largest, so a cold stud can be listed as warming
   the wall where it carries a hot pipe's heat.
 - Without `scale_c`, the scale spans at least 2 °C.

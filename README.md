@@ -29,6 +29,11 @@ passes. The largest difference at any pixel, rounded to 0.001 °C, has to be mor
 more than one shade, which is 1/256 of the scale's span. A tie is lost. The sheet's two temperatures
 don't depend on the scale.
 
+Any verdict ends in **(close)** if the size of its Blurred number is from three quarters to five
+quarters of the noise, both included. With a noise of 0, none does. Smaller cells could change such a
+verdict, so don't hold it against a trainee. It still counts as usual, and a line below the score
+says how many there are.
+
 It exits with 1 if the wall is refused, 2 for a wrong command line or a file that can't be read, and
 3 if the output can't be written.
 
@@ -88,7 +93,9 @@ hot feature stretches them.
 The cells' size can change a close verdict, either way. In the kitchen example, the default cells
 give studs, gaps and the loaded cable within 4% of what 5 mm cells give. But a narrow gap or a cable
 can be off by a tenth, and a pipe or any very faint effect by a quarter. With 50 mm cells it can be
-half or more. If a verdict is that close, lower `cell_mm`.
+half or more, so with coarse cells a verdict that isn't marked as close can change too. So can one
+that `scale_c` only just hides or shows, since the mark goes by the Blurred number alone. To settle
+a verdict, lower `cell_mm`.
 
 On four cores the kitchen takes a second, or with 5 mm cells (7 million of them) a minute and 2.6 GB.
 A grid of over 10 million cells is refused unless you raise `--max-cells`. Each core solves a wall of
@@ -114,6 +121,8 @@ Proved, for every description that has been read. Reading the JSON is only teste
   both exceed the noise and no `scale_c` hides it, by the rule above. It's lost in colors exactly when
   both do and the scale hides it. That the solver gives the true temperatures of that face, and the
   lens the true blur, is only tested, as is turning `scale_c` into the ends that the picture uses.
+- **Close verdicts.** An answer is close exactly when its blurred number is near the noise, by the
+  rule above. Writing the mark and counting the marks are only tested.
 - **The list of answers** has exactly one entry for each feature described, in order. Printing and
   drawing that list are only tested.
 - **The files.** The trainee's picture, the answer sheet and the printed answers are made from one
@@ -135,7 +144,7 @@ Only tested:
 - Both of an answer's numbers, against deleting the feature from the description, with 1 mm cells.
   With larger ones that also changes the grid, and so the numbers.
 - That the trainee's page would look different without a feature that's noticeable on its scale,
-  that `scale_c` changes neither of an answer's numbers, and that the seed changes no answer.
+  that `scale_c` changes neither of an answer's numbers, and that the seed changes no verdict or mark.
 - The blur and the noise, that both pages show the same picture, and that runs repeat.
 - The drawings: the colors and their scale, each feature's tracing, number and row, that numbers
   don't cover each other, that ASCII text fits, and that the trainee's page names no feature or layer.

@@ -14,11 +14,11 @@ const row_padding = 6.0
 
 // Together these fill the page between its margins.
 table column_width(column: Column) -> F64 {
-  :number                    => 50.0
+  :number                    => 38.0
   :feature                   => 320.0
   :what                      => 274.0
-  :on_surface or :after_blur => 120.0
-  :verdict                   => 140.0
+  :on_surface or :after_blur => 100.0
+  :verdict                   => 192.0
 }
 
 // A place on the page.
@@ -39,6 +39,7 @@ pub fn draw(described: Description, survey: Survey) -> Text {
   page.add_paragraph(sheet.layers(described))
   page.bottom += 12.0
   page.add_paragraph(sheet.score(survey.answers), 19.0)
+  if sheet.caution(survey.answers) is some(line) { page.add_paragraph(line) }
   if not survey.answers.is_empty() {
     add_table(edit page, survey.answers)
     page.bottom += 12.0

@@ -26,14 +26,15 @@ test "both sheets have every feature exactly once, with its own verdict" (
     expect text.count(name) == 1 and svg.count(escaped) == 1
     expect svg.count(">{i + 1}</text>") == 2  // One badge on the picture, and one in the table.
 
-    verdict = found.answers[i].verdict.words
+    answer = found.answers[i]
+    verdict = "{answer.verdict.words}{if answer.is_close { " (close)" } else { "" }}"
     expect text.lines().any(row => row.contains(name) and row.ends_with(verdict))
     expect svg.split_text("</g>").any(row => row.contains(escaped) and row.contains(">{verdict}<"))
   }
 }
 
 // A survey with made-up answers, which all differ, so that a mix-up between two of them shows.
-fn made_up_survey(described: Description, verdicts: [Verdict]) -> Survey {
+fn made_up_survey(described: Description, verdicts: [Verdict], marks: [Bool] = [false]) -> Survey {
   hidden = Wall(described).hidden
   Survey {
     picture: Frame { width: 1, height: 1, celsius: [20.0] },
@@ -45,6 +46,7 @@ fn made_up_survey(described: Description, verdicts: [Verdict]) -> Survey {
         within_scale: Degrees.units(301 + i),
       },
       verdict: verdicts[i % verdicts.size],
+      is_close: marks[i % marks.size],
     }),
   }
 }
@@ -129,9 +131,10 @@ test "each feature is traced where it was described, with its own number on that
 test "just the noticeable features are solid and green, and the rest are dashed and white" (
   drawn: FewSketches,
   verdicts: [Verdict; 4],
+  marks: [Bool; 3],
 ) {
   described = samples.sketched_wall(samples.buildable(drawn))
-  found = made_up_survey(described, verdicts)
+  found = made_up_survey(described, verdicts, marks)
   svg = draw(described, found)
   (tracings, fills) = (between(svg, `<g fill="none"`, "</g>"), between(svg, "<circle", "/>"))
   for i, answer in found.answers {
@@ -172,6 +175,33 @@ test "the table has each feature's own numbers, under the right headings" {
   expect svg.contains(">2 of 5 hidden features could be noticed.<")
 }
 
+test "both sheets mark the close verdicts and count them, after a score that ignores the marks" (
+  verdicts: [Verdict; 4],
+  marks: [Bool; 4],
+) {
+  described = samples.winter_wall(List.filled_by(4, i => samples.stud("Post {i}", 40 * i)))
+  found = made_up_survey(described, verdicts, marks)
+  svg = draw(described, found)
+  printed = sheet.as_text(described, found.answers).lines()
+  rows = between(svg, "<g font-weight=", "</g>")
+  for i, verdict in verdicts {
+    words = "{verdict.words}{if marks[i] { " (close)" } else { "" }}"
+    expect printed[5 + i].ends_with("  {words}")
+    expect between(rows[1 + i], "font-size='15.0'>", "<").last() == words
+  }
+
+  score =
+    "{verdicts.count(verdict => verdict == :noticeable)} of 4 hidden features could be noticed."
+  summary: List<Text> = match marks.count(mark => mark) {
+    0 => [score]
+    1 => [score, "1 verdict is close, and could change with smaller cells."]
+    count => [score, "{count} verdicts are close, and could change with smaller cells."]
+  }
+
+  expect printed[10..].join("|") == summary.join("|")
+  expect between(between(svg, "plywood.<", "<g ")[0], "'>", "<") == summary
+}
+
 test "the sheet gives the layers, a stud's material, and the meaning of the lines" {
   described =
     samples.winter_wall([:stud(Stud { name: "Post", layer: 2, left_mm: 0, material: :steel })])
@@ -179,7 +209,9 @@ test "the sheet gives the layers, a stud's material, and the meaning of the line
   expect svg.contains(">Layers from the inside: 12 mm drywall, 60 mm fiberglass, 13 mm plywood.<")
   expect svg.contains(">steel stud in layer 2<")
   expect svg.contains(">Solid lines trace what could be noticed, and dashed lines what couldn")
-  expect between(svg, "font-size='13.0'>", "<").join(" ").contains("A feature is lost in colors if")
+  key = between(svg, "font-size='13.0'>", "<").join(" ")
+  expect key.contains("A feature is lost in colors if")
+  expect key.contains("A verdict is marked (close) if")
 }
 
 test "no answer is written over another, or off the page, even with long names" {

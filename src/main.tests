@@ -277,3 +277,34 @@ test "a pipe in a wall that's warmer than the whole scale is lost in colors" wit
     1 of 2 hidden features could be noticed.
     """)
 }
+
+test "verdicts near the noise are marked as close, whichever they are" with scenarios {
+  features = [
+    cable("Lamp", "[[150, 0], [150, 300]]", 2.15),
+    cable("Fan", "[[450, 0], [450, 300]]", 2.3),
+    cable("Fridge", "[[750, 0], [750, 300]]", 2.45),
+    cable("Clock", "[[1050, 0], [1050, 300]]", 1.9),
+  ]
+  expect_answers(1200, "", features, """
+    No.  Feature  What it is                Surface °C  Blurred °C  Verdict
+      1  Lamp     2.15 A cable, 20 mm deep      +0.044      +0.039  lost in noise (close)
+      2  Fan      2.3 A cable, 20 mm deep       +0.054      +0.049  lost in blur (close)
+      3  Fridge   2.45 A cable, 20 mm deep      +0.065      +0.060  noticeable (close)
+      4  Clock    1.9 A cable, 20 mm deep       +0.029      +0.027  lost in noise
+
+    1 of 4 hidden features could be noticed.
+    3 verdicts are close, and could change with smaller cells.
+    """)
+}
+
+test "five quarters of the noise is close, and a thousandth more isn't" with scenarios {
+  features = [stud("Stud A", 200), stud("Stud B", 800)]
+  expect_answers(1200, `"noise_c": 0.912`, features, """
+    No.  Feature  What it is            Surface °C  Blurred °C  Verdict
+      1  Stud A   wood stud in layer 2      -1.246      -1.140  noticeable (close)
+      2  Stud B   wood stud in layer 2      -1.246      -1.141  noticeable
+
+    2 of 2 hidden features could be noticed.
+    1 verdict is close, and could change with smaller cells.
+    """)
+}

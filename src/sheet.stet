@@ -15,7 +15,9 @@ pub table Column | heading: Str | is_number: Bool {
 pub const key = "The two temperatures are the most that a feature warms (+) or cools (-) any part "
   + "of the surface, before and after the camera's blur. Both have to exceed the camera's noise. "
   + "A feature is lost in colors if they do, but the picture's scale hides it: what's left of its "
-  + "change between the scale's ends is no more than the noise, or no more than one shade."
+  + "change between the scale's ends is no more than the noise, or no more than one shade. "
+  + "A verdict is marked (close) if the size of its blurred number is from three quarters to "
+  + "five quarters of the noise. Smaller cells could change it."
 
 pub fn cell(column: Column, index: Int, answer: Answer) -> Text {
   match column {
@@ -24,7 +26,11 @@ pub fn cell(column: Column, index: Int, answer: Answer) -> Text {
     :what => what_it_is(answer.placed.feature)
     :on_surface => signed(answer.effect.on_surface)
     :after_blur => signed(answer.effect.after_blur)
-    :verdict => answer.verdict.words
+    :verdict => if answer.is_close {
+      "{answer.verdict.words} (close)"
+    } else {
+      answer.verdict.words
+    }
   }
 }
 
@@ -60,6 +66,13 @@ pub fn score(answers: [Answer]) -> Text {
   "{noticeable} of {answers.size.with_noun("hidden feature", "hidden features")} could be noticed."
 }
 
+// The line that follows the score, if any verdict is close.
+pub fn caution(answers: [Answer]) -> Text? {
+  close = answers.count(answer => answer.is_close)
+  if close == 0 { return none }
+  "{close.with_noun("verdict is", "verdicts are")} close, and could change with smaller cells."
+}
+
 pub fn as_text(described: Description, answers: [Answer]) -> Text {
   var text = "Answers: {described.title}\n{conditions(described)}\n{layers(described)}\n\n"
   if not answers.is_empty() {
@@ -73,5 +86,7 @@ pub fn as_text(described: Description, answers: [Answer]) -> Text {
     text.add("{unicode.format_table(rows, alignments)}\n")
   }
 
-  text + "{score(answers)}\n"
+  text.add("{score(answers)}\n")
+  if caution(answers) is some(line) { text.add("{line}\n") }
+  text
 }

@@ -2,7 +2,7 @@
 // without each one.
 import parallel
 import ./camera { Frame, Lens }
-import ./description { Camera, Degrees, ScaleEnds }
+import ./description { Camera, Degrees, Noise, ScaleEnds }
 import ./grid { Grid }
 import ./heat { Temperatures }
 import ./palette { Scale }
@@ -24,7 +24,8 @@ pub data Effect {
   within_scale: Degrees,
 }
 
-pub data Answer { placed: Placed, effect: Effect, verdict: Verdict }
+// A close verdict is one that smaller cells could change.
+pub data Answer { placed: Placed, effect: Effect, verdict: Verdict, is_close: Bool }
 
 pub data Survey { picture: Frame, answers: List<Answer> }
 
@@ -66,13 +67,25 @@ pub fn Survey.new(wall: Wall, grid: Grid) -> Survey {
     }
   }
 
+  // Just the verdicts whose blurred number is near the noise are close, whichever they are.
+  claim if succeeds {
+    every answer in result.answers {
+      answer.is_close == is_near(answer.effect.after_blur, wall.description.camera.noise_c)
+    }
+  }
+
   settings = wall.description.camera
   lens = Lens(wall.description, grid)
   whole = heat.solve(wall.description, grid, wall.hidden)
   picture = lens.view(whole.face(settings.side))
   answers = parallel.filled_by(wall.hidden.size, i => {
     effect = effect_of(i, wall, grid, lens, whole, picture)
-    Answer { placed: wall.hidden[i], effect, verdict: judge(effect, settings) }
+    Answer {
+      placed: wall.hidden[i],
+      effect,
+      verdict: judge(effect, settings),
+      is_close: is_close(effect, settings.noise_c),
+    }
   })
 
   Survey { picture: picture.with_noise(settings), answers }
@@ -119,6 +132,21 @@ fn judge(effect: Effect, settings: Camera) -> Verdict {
   } else {
     :noticeable
   }
+}
+
+// Its size is from three quarters to five quarters of the noise, if there is any.
+spec fn is_near(change: Degrees, noise: Degrees) -> Bool {
+  noise != 0 and 3 * noise.units <= 4 * max(change.units, -change.units) <= 5 * noise.units
+}
+
+fn is_close(effect: Effect, noise: Noise) -> Bool {
+  claim result == is_near(effect.after_blur, noise)
+
+  // No verdict that hangs on a tie, or on the last digit of a noise that's not tiny, looks certain.
+  claim if noise > 0 and effect.after_blur.abs() == noise { result }
+  claim if noise >= 0.004 and effect.after_blur.abs() == noise + 0.001 { result }
+
+  noise > 0 and (effect.after_blur.abs() - noise).abs() <= noise.div(4, :down)
 }
 
 // The effect is the peak difference between the whole wall and the one that lacks just this

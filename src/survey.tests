@@ -36,6 +36,17 @@ test "a change within the scale has to be more than both the noise and a shade, 
   expect judge(seen, settings) == :noticeable
 }
 
+test "a verdict is close from three quarters to five quarters of the noise, warm or cold" {
+  (noise, least, most) = each((100, 75, 125), (50, 38, 62), (1, 1, 1), (100_000, 75_000, 125_000))
+  sign = each(1, -1)
+  marks = [least - 1, least, most, most + 1].map(size => {
+    effect = Effect { on_surface: 200, after_blur: Degrees.units(sign * size), within_scale: 0 }
+    is_close(effect, Degrees.units(noise))
+  })
+
+  expect marks == [false, true, true, false]
+}
+
 // The wall passes 25 / 1.818 W/m² with its insulation, and 25 / 0.50149 without. The two air films
 // take 0.13 and 0.04 of the difference.
 test "a gap's effect on each face matches a sum done by hand" {
@@ -111,7 +122,9 @@ test "with no difference across the wall, even a perfect camera sees no stud or 
   var described = winter_wall([samples.stud("Stud", 20), samples.gap("Gap", 100, 80)])
   described.outside_c = described.inside_c
   described.camera.noise_c = 0
-  expect surveyed(described).verdicts() == [:lost_in_noise, :lost_in_noise]
+  survey = surveyed(described)
+  expect survey.verdicts() == [:lost_in_noise, :lost_in_noise]
+  expect not survey.answers.any(answer => answer.is_close)
 }
 
 test "a blurry camera loses a thin line that a sharp one shows" {
@@ -193,6 +206,7 @@ test "a scale only loses the noticeable features that change it by no more than 
     plain = unscaled.answers[i]
     expect answer.effect.on_surface == plain.effect.on_surface
     expect answer.effect.after_blur == plain.effect.after_blur
+    expect answer.is_close == plain.is_close
 
     (with_it, without) = pictures_of(i, described)
     peak = peak_change(

@@ -9,11 +9,18 @@ None.
    than the camera's noise.
 3. Every feature that I hid is on the answer sheet exactly once.
 4. The temperatures are those of real heat flow: what goes into the wall comes out of it.
-5. The practice picture doesn't give the answers away, and never lies beside another wall's answers.
+5. The practice picture doesn't give the answers away, and never lies beside another wall's answers,
+   or a graded page from an earlier run. Its rulers depend only on the wall's size.
 6. The same description always makes the same picture, and the luck of the noise never changes a
    verdict, or whether it's marked as close.
 7. A feature that `scale_c` hides is never called noticeable, and no `scale_c` makes a feature
    noticeable that wouldn't be without it.
+8. A trainee gets the best score that any pairing allows, whatever the findings' order or the seed.
+9. Nobody is marked down for what the camera couldn't show: only a counted feature is ever missed,
+   and a finding that fits a feature is never a false alarm.
+10. Every feature and every finding is in the printed grades exactly once.
+11. No run overwrites or removes its own wall or report, and `--grade` changes nothing in
+    picture.svg or answers.svg.
 
 ## Other rules that a user would notice
 - The grid is cut along every face of every feature. So a pipe and a cable that only touch are
@@ -30,12 +37,25 @@ None.
 - Features are taken out one at a time, so one that another wholly duplicates isn't noticeable.
 - A change is rounded to 0.001 °C before it's compared with the noise, and a tie isn't noticeable.
 - A feature that's lost in blur isn't noticeable, though it beats the noise on the wall.
-- A verdict that's marked as close is counted and traced as it would be without the mark, and
-  nothing is solved again for it.
+- A verdict that's marked as close is tallied and traced on the answer sheet as it would be without
+  the mark, and nothing is solved again for it. In a trainee's grades it's never counted.
 - A change's sign is that of the spot where it's largest, so a cold stud can be listed as warming
   the wall where it carries a hot pipe's heat.
 - Without `scale_c`, the scale spans at least 2 °C.
 - On the answer sheet's picture, a number that would cover another steps aside, and a short line
   joins it to its feature. Numbers only overlap if the picture has no room left.
 - No heat crosses the wall's four edges. A picture from outside is mirrored left to right.
-- A refused wall changes no file. A save that fails may leave a picture with no answer sheet.
+- The rulers' labels are multiples of 1, 2 or 5 times a power of ten. A side of the picture that's
+  too short for two labels has only 0.
+- Reach is measured to the space that a feature takes up, so a pipe's or a cable's ends and corners
+  are square. A finding anywhere inside a feature is at no distance from it.
+- The wall is checked before the report, and both before anything is solved. A report that can be
+  read but isn't JSON is refused with exit 1.
+- A place is written without a point or an exponent. One that isn't, or is too large for 64 bits,
+  is refused by its path in the JSON, which counts from 0, as in `findings[0].at_mm[1]`.
+- A run whose wall or report is the folder's picture.svg, answers.svg or graded.svg is refused with
+  exit 1, even without `--grade`.
+- On the graded page a finding is a dot, which a line joins to a tag such as "finding 2". Tags cover
+  no number or dot, and go below the picture when it has no room left.
+- A refused wall or report changes no file. A save that fails may leave a picture with no answer
+  sheet, or both with no graded page.

@@ -15,7 +15,7 @@ const row_padding = 6.0
 // Together these fill the page between its margins.
 table column_width(column: Column) -> F64 {
   :number                    => 38.0
-  :feature                   => 320.0
+  :feature                   => 370.0
   :what                      => 274.0
   :on_surface or :after_blur => 100.0
   :verdict                   => 192.0

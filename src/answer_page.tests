@@ -1,7 +1,7 @@
 import ./camera { Frame }
 import ./description { Degrees, Pipe, Side, Stud }
 import ./grid { Grid }
-import ./samples { Sketch, between }
+import ./samples { Sketch, between, number, photo_area }
 import ./survey { Effect }
 import ./wall { Wall }
 
@@ -61,18 +61,9 @@ fn line_of(sketch: Sketch) -> List<(Int, Int)> {
   }
 }
 
-fn number(text: Str) -> F64 { text.to_float() else panic("not a number: {text}") }
-
 fn dot(text: Str, separator: Str) -> Dot {
   (x, y) = text.cut_text(separator)
   Dot { x: number(x), y: number(y else "") }
-}
-
-// Reads where the photo is from the page itself.
-fn photo_area(svg: Str) -> Area {
-  photo = between(svg, "<svg x=", ">")[0]
-  [left, top, width, height, ..] = between("x={photo}", `="`, `"`) else panic("no photo")
-  Area { left: number(left), top: number(top), width: number(width), height: number(height) }
 }
 
 // Every leg is level or plumb. A badge is drawn at the nearest whole unit.

@@ -5,9 +5,10 @@ import unicode/wrapping
 import ./camera { Frame }
 import ./description { Description }
 import ./palette { Scale }
+import ./rulers
 import ./sheet
 
-pub const page_width = 1080.0
+pub const page_width = 1130.0
 pub const margin = 28.0
 pub const text_size = 15.0
 pub const line_spacing = 1.4
@@ -27,7 +28,7 @@ pub fn practice(described: Description, frame: Frame) -> Text {
   page.svg()
 }
 
-// Adds a heading, the false-color picture and its scale.
+// Adds a heading, the false-color picture, its rulers and its scale.
 pub fn Page.add_photo(edit self, heading: Str, described: Description, frame: Frame) -> Area {
   @add_paragraph(heading, 24.0)
   @add_paragraph(sheet.conditions(described))
@@ -35,7 +36,7 @@ pub fn Page.add_photo(edit self, heading: Str, described: Description, frame: Fr
   (width, height) = (F64(described.width_mm), F64(described.height_mm))
   zoom = min(photo_room.0 / width, photo_room.1 / height)
   area = Area {
-    left: margin,
+    left: margin + rulers.room_left,
     top: @bottom.round() + 16.0,
     width: width * zoom,
     height: height * zoom,
@@ -43,16 +44,17 @@ pub fn Page.add_photo(edit self, heading: Str, described: Description, frame: Fr
 
   bar = Area {
     ..area,
-    left: area.left + area.width + 16.0,
+    left: area.left + area.width + 22.0,  // The bottom ruler's last label may stick out by 20.
     width: 16.0,
     height: max(area.height, shortest_scale_bar),
   }
 
   scale = described.camera.scale_c.map(ends => Scale.between(ends)) else Scale.fitting(frame)
   @parts.push(pixels(frame, scale, area))
+  @parts.push(rulers.draw(described.width_mm, described.height_mm, area))
   @parts.push(scale_bar(scale, bar))
 
-  @bottom = bar.top + bar.height + 10.0
+  @bottom = area.top + max(bar.height, area.height + rulers.room_below) + 10.0
   @add_paragraph("The wall is {described.width_mm} mm wide and {described.height_mm} mm high.")
   area
 }

@@ -1,5 +1,6 @@
 // Small walls and features that several modules' tests share.
 import ./description { Cable, Description, Feature, Gap, Layer, Pipe, Point, Stud }
+import ./picture { Area }
 import ./wall { Wall }
 
 // A 200 mm square of a framed wall in winter. Its insulation is from 12 to 72 mm deep.
@@ -77,4 +78,13 @@ pub fn buildable(sketches: [Sketch]) -> List<Sketch> {
 // Returns each stretch of text that follows an `open`, as far as the next `close`.
 pub fn between(text: Str, open: Str, close: Str) -> List<Text> {
   text.split_text(open).list()[1..].map(rest => "{rest.cut_text(close).0}")
+}
+
+pub fn number(text: Str) -> F64 { text.to_float() else panic("not a number: {text}") }
+
+// Reads where the photo is from the page itself.
+pub fn photo_area(svg: Str) -> Area {
+  photo = between(svg, "<svg x=", ">")[0]
+  [left, top, width, height, ..] = between("x={photo}", `="`, `"`) else panic("no photo")
+  Area { left: number(left), top: number(top), width: number(width), height: number(height) }
 }

@@ -1,0 +1,25 @@
+// The file that a trainee hands in.
+import json { Json }
+import ./description { Description, Name }
+
+pub type Kind = stud | gap | pipe | cable
+
+// A place is read off the rulers, so from outside its x isn't the description's. It has no range
+// here, so that one that's off the picture is refused by its finding's number.
+pub data Finding { kind: Kind, at_mm: (Int, Int) }
+
+pub data Report { trainee: Name, findings: List<Finding> }
+
+pub Report is Json
+
+pub fn parse(source: [u8]) -> Report { json.decode_strict<Report>(source) }
+
+// Returns the index of the first finding that's beyond the picture's edges.
+pub fn Report.first_stray(self, wall: Description) -> Int? {
+  @findings.find_where(finding => {
+    (x, y) = finding.at_mm
+    not (0 <= x <= wall.width_mm and 0 <= y <= wall.height_mm)
+  })
+}
+
+pub fn Finding.words(self) -> Text { "{@kind.name} at [{@at_mm.0}, {@at_mm.1}]" }

@@ -1,8 +1,6 @@
-import ./camera { Frame }
-import ./description { Degrees, Pipe, Side, Stud }
+import ./description { Pipe, Side, Stud }
 import ./grid { Grid }
-import ./samples { Sketch, between, number, photo_area }
-import ./survey { Effect }
+import ./samples { Sketch, between, made_up_survey, number, photo_area }
 import ./wall { Wall }
 
 fn surveyed(described: Description) -> Survey {
@@ -30,24 +28,6 @@ test "both sheets have every feature exactly once, with its own verdict" (
     verdict = "{answer.verdict.words}{if answer.is_close { " (close)" } else { "" }}"
     expect text.lines().any(row => row.contains(name) and row.ends_with(verdict))
     expect svg.split_text("</g>").any(row => row.contains(escaped) and row.contains(">{verdict}<"))
-  }
-}
-
-// A survey with made-up answers, which all differ, so that a mix-up between two of them shows.
-fn made_up_survey(described: Description, verdicts: [Verdict], marks: [Bool] = [false]) -> Survey {
-  hidden = Wall(described).hidden
-  Survey {
-    picture: Frame { width: 1, height: 1, celsius: [20.0] },
-    answers: List.filled_by(hidden.size, i => Answer {
-      placed: hidden[i],
-      effect: Effect {
-        on_surface: Degrees.units(101 + i),
-        after_blur: Degrees.units(-201 - i),
-        within_scale: Degrees.units(301 + i),
-      },
-      verdict: verdicts[i % verdicts.size],
-      is_close: marks[i % marks.size],
-    }),
   }
 }
 

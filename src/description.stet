@@ -49,6 +49,7 @@ pub data Description {
   layers: Layers,
   features: List<Feature> = [],
   camera: Camera = Camera {},
+  reach_mm: Position = 50,  // How far from a feature a trainee's finding may be.
 }
 
 pub type Layers = List<Layer> where it.size > 0, "needs at least one layer"  // From the inside out.

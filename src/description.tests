@@ -29,7 +29,7 @@ test "the defaults are those that README.md gives" {
   expect (stud.width_mm, stud.bottom_mm, stud.height_mm, stud.material) == (38, 0, none, :wood)
   expect (gap.bottom_mm, gap.height_mm) == (0, none)
   expect (pipe.diameter_mm, cable.diameter_mm, cable.wire_mm2) == (15, 10, 2.5)
-  expect parse(sample).cell_mm == 15
+  expect parse(sample).cell_mm == 15 and parse(sample).reach_mm == 50
   expect parse(sample.replace(`"noise_c": 0.08`, "")).camera.noise_c == 0.05
 }
 
@@ -43,6 +43,13 @@ test "says which value is wrong" {
   expect complaint("noise_c", "noise").contains("noise")
   expect complaint("Stud", each(" ", `a\nb`, "\u{200b}"))
     == `"features[0].name": must be one line, and not blank`
+}
+
+test "the reach is a whole number from 0 to 100000" {
+  with_reach = `"reach_mm": N, "camera"`
+  expect complaint(`"camera"`, with_reach.replace("N", each("0", "100000"))) == "accepted"
+  expect complaint(`"camera"`, with_reach.replace("N", each("-1", "100001", "1.5")))
+    .starts_with(`"reach_mm": must be`)
 }
 
 test "a route has to go somewhere, level or plumb" {

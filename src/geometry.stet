@@ -22,6 +22,9 @@ fn Span.fraction_in(self, other: Span) -> F64 {
   F64(max(min(@end, other.end) - max(@start, other.start), 0)) / F64(@length())
 }
 
+// How far a position is from the nearest point of the span, which may be either of its ends.
+fn Span.distance(self, at: Int) -> Int { max(max(@start - at, at - @end), 0) }
+
 // One cubic millimeter of the wall.
 pub data Spot { x: Int, y: Int, depth: Int }
 
@@ -57,6 +60,11 @@ fn Block.shared_spot(self, other: Block) -> Spot? {
   }
 }
 
+fn Block.squared_distance(self, x: Int, y: Int) -> Int {
+  (across, up) = (@x.distance(x), @y.distance(y))
+  across * across + up * up
+}
+
 // A shape's blocks may overlap, as they do where a pipe turns a corner.
 pub data Shape { blocks: List<Block> }
 
@@ -75,6 +83,11 @@ pub fn Shape.shared_spot(self, other: Shape) -> Spot? {
   }
 
   none
+}
+
+// The square of the distance along the wall's face to the shape's nearest point, ignoring depth.
+pub fn Shape.squared_distance(self, x: Int, y: Int) -> Int {
+  @blocks.map(block => block.squared_distance(x, y)).min() else panic("a shape has a block")
 }
 
 pub fn meters(mm: Int) -> F64 { F64(mm) / 1000.0 }

@@ -1,6 +1,9 @@
 // Small walls and features that several modules' tests share.
-import ./description { Cable, Description, Feature, Gap, Layer, Pipe, Point, Stud }
+import ./camera { Frame }
+import ./description { Cable, Degrees, Description, Feature, Gap, Layer, Pipe, Point, Stud }
 import ./picture { Area }
+import ./report { Finding }
+import ./survey { Answer, Effect, Survey, Verdict }
 import ./wall { Wall }
 
 // A 200 mm square of a framed wall in winter. Its insulation is from 12 to 72 mm deep.
@@ -74,6 +77,30 @@ pub fn buildable(sketches: [Sketch]) -> List<Sketch> {
 
   kept
 }
+
+// A survey with made-up answers, which all differ, so that a mix-up between two of them shows.
+pub fn made_up_survey(
+  described: Description,
+  verdicts: [Verdict],
+  marks: [Bool] = [false],
+) -> Survey {
+  hidden = Wall(described).hidden
+  Survey {
+    picture: Frame { width: 1, height: 1, celsius: [20.0] },
+    answers: List.filled_by(hidden.size, i => Answer {
+      placed: hidden[i],
+      effect: Effect {
+        on_surface: Degrees.units(101 + i),
+        after_blur: Degrees.units(-201 - i),
+        within_scale: Degrees.units(301 + i),
+      },
+      verdict: verdicts[i % verdicts.size],
+      is_close: marks[i % marks.size],
+    }),
+  }
+}
+
+pub fn finding(kind: report.Kind, x: Int, y: Int) -> Finding { Finding { kind, at_mm: (x, y) } }
 
 // Returns each stretch of text that follows an `open`, as far as the next `close`.
 pub fn between(text: Str, open: Str, close: Str) -> List<Text> {

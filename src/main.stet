@@ -3,9 +3,12 @@ import cli
 import io
 import system
 import ./answer_page
-import ./description
+import ./description { Description }
+import ./grade_sheet
+import ./grading { Grades }
 import ./grid { Grid }
 import ./picture
+import ./report { Report }
 import ./sheet
 import ./survey { Survey }
 import ./wall { Wall }
@@ -18,10 +21,13 @@ claim never uses save except [run]
 data Options {
   wall: cli.File,                // the wall's description, in JSON
   out: cli.File,                 // the folder for picture.svg and answers.svg
+  grade: cli.File?,              // a trainee's report to grade, in JSON
   max_cells: Size = 10_000_000,  // refuse a larger grid, which could use up the memory
 }
 
-Options is cli.Cli { wall as "WALL", out as "-o --out FOLDER" }
+Options is cli.Cli {
+  wall as "WALL", out as "-o --out FOLDER", grade as "--grade REPORT"
+}
 
 table Trouble | exit_code: u8 {
   refused     | 1
@@ -39,10 +45,24 @@ fn read_wall(file: Path) -> Wall {
   Wall(described) catch e { fail Failure(:refused, e.message()) }
 }
 
+fn read_report(file: Path, described: Description) -> Report {
+  source = io.read(file) catch e { fail Failure(:unreadable, "{e}") }
+  handed_in = report.parse(source) catch e { fail Failure(:refused, "in the report, {e}") }
+  if handed_in.first_stray(described) is some(index) {
+    fail Failure(
+      :refused,
+      "finding {index + 1}, {handed_in.findings[index].words()}, is off the picture, "
+        + "which is {described.width_mm} mm wide and {described.height_mm} mm high",
+    )
+  }
+
+  handed_in
+}
+
 fn picture_in(folder: Path) -> Path { "{folder}/picture.svg" }
 fn answers_in(folder: Path) -> Path { "{folder}/answers.svg" }
 
-fn save(folder: Path, wall_file: Path, practice: Str, answers: Str) {
+fn save(folder: Path, wall_file: Path, report_file: Path?, practice: Str, answers: Str) {
   claim never uses files except [io.is_same_file, io.make_folders, io.lock, io.remove, io.save]
 
   // The old answers are gone before the picture changes, and the new ones only come after it.
@@ -61,8 +81,14 @@ fn save(folder: Path, wall_file: Path, practice: Str, answers: Str) {
   claim if succeeds { io.save(answers_in(folder), answers, true) returned _ }
 
   (picture_file, answers_file) = (picture_in(folder), answers_in(folder))
-  if [picture_file, answers_file].any(file => io.is_same_file(wall_file, file)) {
-    fail Failure(:refused, "the output would overwrite the description")
+  for file in [picture_file, answers_file] {
+    if io.is_same_file(wall_file, file) {
+      fail Failure(:refused, "the output would overwrite the description")
+    }
+
+    if report_file is some(input) and io.is_same_file(input, file) {
+      fail Failure(:refused, "the output would overwrite the report")
+    }
   }
 
   io.make_folders(folder)
@@ -101,21 +127,29 @@ fn run(options: Options) {
   }
 
   // Files only change once the wall is accepted, and each page is saved as it was drawn.
-  claim before save(_, _, practice, answers) {
+  claim before save(_, _, _, practice, answers) {
     last picture.practice returned practice_page
       and practice == practice_page
       and last answer_page.draw returned answer_sheet
       and answers == answer_sheet
   }
 
-  // What's printed is the list of answers, and a run only succeeds if it has saved and printed.
+  // What's printed is the list of answers, and then the grades if they were asked for.
   claim before io.write_stdout(printed) {
-    last sheet.as_text returned listed and printed == listed.bytes
+    last sheet.as_text returned listed
+      and if options.grade is none {
+        printed == listed.bytes
+      } else {
+        last grade_sheet.as_text returned graded and printed == listed.bytes + graded.bytes
+      }
   }
 
+  // A run only succeeds if it has saved and printed.
   claim if succeeds { save returned _ and io.write_stdout returned _ }
 
   built = read_wall(options.wall.path())
+  report_file = options.grade?.path()
+  handed_in = report_file.map(file => read_report(file, built.description))
   cells = Grid(built, options.max_cells) catch e {
     count = e.needed.text().with_commas()
     fail Failure(:refused, "the grid needs {count} cells, so raise cell_mm or --max-cells")
@@ -124,13 +158,17 @@ fn run(options: Options) {
   found = Survey(built, cells) catch e { fail Failure(:refused, "{e}") }
   practice = picture.practice(built.description, found.picture)
   answers = answer_page.draw(built.description, found)
-  save(options.out.path(), options.wall.path(), practice, answers) catch io.Error(e) {
+  var printed = sheet.as_text(built.description, found.answers)
+  if handed_in is some(to_grade) {
+    grades = Grades(built.description, found.answers, to_grade.findings)
+    printed.add(grade_sheet.as_text(to_grade, found.answers, grades))
+  }
+
+  save(options.out.path(), options.wall.path(), report_file, practice, answers) catch io.Error(e) {
     fail Failure(:output_lost, "{e}")
   }
 
-  io.write_stdout(sheet.as_text(built.description, found.answers)) catch e {
-    fail Failure(:output_lost, "{e}")
-  }
+  io.write_stdout(printed) catch e { fail Failure(:output_lost, "{e}") }
 }
 
 fn main() -> u8 {

@@ -6,7 +6,7 @@ import ./sheet { Column }
 import ./survey { Answer, Survey, Verdict }
 import ./wall { Placed }
 
-const badge_radius = 12.0
+pub const badge_radius = 12.0
 const badge_spacing = 60.0  // Badges this far apart can't be mistaken for each other's.
 const badge_clearance = 2.0 * badge_radius + 2.0  // Any closer, and one covers part of the other.
 const leader_step = 3.0 * badge_radius
@@ -22,7 +22,7 @@ table column_width(column: Column) -> F64 {
 }
 
 // A place on the page.
-type Dot { x: F64, y: F64 }
+pub data Dot { x: F64, y: F64 }
 
 // How a feature is traced. The dashes tell the verdicts apart on a black-and-white printout too.
 type Pen { color: Str, dashes: Str }
@@ -35,7 +35,8 @@ table pen_for(verdict: Verdict) -> Pen {
 pub fn draw(described: Description, survey: Survey) -> Text {
   var page = Page {}
   area = page.add_photo("Answers: {described.title}", described, survey.picture)
-  page.parts.append(tracings(survey.answers, described, area))
+  traced = tracings(survey.answers, described, area)
+  page.parts.append(traced.lines + traced.badges)
   page.add_paragraph(sheet.layers(described))
   page.bottom += 12.0
   page.add_paragraph(sheet.score(survey.answers), 19.0)
@@ -53,7 +54,9 @@ pub fn draw(described: Description, survey: Survey) -> Text {
 }
 
 // All of the badges go on top of all of the lines.
-fn tracings(answers: [Answer], described: Description, area: Area) -> List<Html> {
+pub data Tracings { lines: List<Html>, badges: List<Html>, badge_places: List<Dot> }
+
+pub fn tracings(answers: [Answer], described: Description, area: Area) -> Tracings {
   var lines = List<Html>(), badges = List<Html>(), taken = List<Dot>()
   for index, answer in answers {
     dots = outline(answer.placed).map(point => on_page(point, described, area))
@@ -73,7 +76,7 @@ fn tracings(answers: [Answer], described: Description, area: Area) -> List<Html>
     badges.push(badge(index, answer, place))
   }
 
-  lines + badges
+  Tracings { lines, badges, badge_places: taken }
 }
 
 // A pipe or a cable is traced along its center, and anything else around its edge.
@@ -100,7 +103,7 @@ fn on_page(point: Point, described: Description, area: Area) -> Dot {
   }
 }
 
-fn Dot.distance(self, other: Dot) -> F64 { (@x - other.x).hypot(@y - other.y) }
+pub fn Dot.distance(self, other: Dot) -> F64 { (@x - other.x).hypot(@y - other.y) }
 
 // Picks a place on a line's longest leg, as near to its middle as the other badges allow.
 fn badge_place(line: [Dot], taken: [Dot]) -> Dot {

@@ -1,0 +1,132 @@
+import html
+import ./description { Side }
+import ./samples { Sketch, between, finding, made_up_survey, number, photo_area }
+import ./survey { Verdict }
+
+type FewSketches = List<Sketch> where it.size <= 12
+type WallSize = Int where 200 <= it <= 20_000
+
+fn page_for(wall: Description, findings: [Finding], trainee: Str = "Kim") -> Text {
+  found = made_up_survey(wall, Verdict.all)
+  draw(wall, found, Report { trainee, findings }, Grades(wall, found.answers, findings))
+}
+
+fn dot(text: Str) -> Dot {
+  (x, y) = text.cut(' ')
+  Dot { x: number(x), y: number(y else "") }
+}
+
+fn tags_in(svg: Str) -> List<Text> { between(svg, `<g class="tag"`, "</g>") }
+
+fn box_of(tag: Str) -> Area {
+  corner = dot(between(tag, "translate(", ")")[0])
+  size = ["width", "height"].map(name => number(between(tag, " {name}=\"", `"`)[0]))
+  Area { left: corner.x, top: corner.y, width: size[0], height: size[1] }
+}
+
+fn are_apart(a: Area, b: Area) -> Bool {
+  a.left + a.width < b.left
+    or b.left + b.width < a.left
+    or a.top + a.height < b.top
+    or b.top + b.height < a.top
+}
+
+fn square(center: Dot, radius: F64) -> Area {
+  Area {
+    left: center.x - radius,
+    top: center.y - radius,
+    width: 2.0 * radius,
+    height: 2.0 * radius,
+  }
+}
+
+fn expect_findings_drawn(wall: Description, findings: [Finding]) {
+  svg = page_for(wall, findings)
+  (photo, tags) = (photo_area(svg), tags_in(svg))
+  (spots, leaders) = (between(svg, "<circle cx=", "/>"), between(svg, `"leader"><path d="M`, `"`))
+  expect spots.size == findings.size and leaders.size == findings.size
+  expect tags.size == findings.size + 3  // The key has three.
+
+  boxes = tags.map(tag => box_of(tag))
+  badges = between(svg, `<g transform="translate(`, ")").map(place => dot(place))
+  grades_top = number(between(svg.cut_text(">Grades: ").0, " y='", "'").last() else "") - 15.0
+  for i, seen in findings {
+    [x, y, ..] = between("={spots[i]}", `="`, `"`) else panic("a dot has a place")
+    at = Dot { x: number(x), y: number(y) }
+    expect (at.x - photo.left - photo.width * F64(seen.at_mm.0) / F64(wall.width_mm)).abs() < 0.06
+    expect (
+      photo.top + photo.height - at.y - photo.height * F64(seen.at_mm.1) / F64(wall.height_mm)
+    ).abs() < 0.06
+
+    (start, end) = leaders[i].cut('L')
+    expect dot(start) == at and not are_apart(square(dot(end else ""), 0.6), boxes[i])
+    expect tags[i].contains(">finding {i + 1}</text>")
+
+    expect boxes.all(box => are_apart(box, square(at, 3.0)))
+    expect boxes[..i].all(box => are_apart(box, boxes[i]))
+    expect badges.all(badge => distance(badge, boxes[i]) > 12.5)
+    expect boxes[i].left + boxes[i].width < picture.page_width
+    expect boxes[i].top + boxes[i].height < grades_top
+  }
+}
+
+test "each finding is drawn at its place, and joined to a tag that covers no number or dot" (
+  drawn: FewSketches,
+  seen: List<Sketch>,
+  width_mm: WallSize,
+  height_mm: WallSize,
+  side: Side,
+) {
+  var wall = Description { ..samples.sketched_wall(samples.buildable(drawn)), width_mm, height_mm }
+  wall.camera.side = side
+  expect_findings_drawn(
+    wall,
+    seen.map(sketch => finding(:stud, width_mm * sketch.x / 4, height_mm * sketch.y / 4)),
+  )
+}
+
+test "that holds when there are more findings than the picture has room for" {
+  wall = Description { ..samples.winter_wall([samples.stud("Post", 0)]), width_mm: 1200 }
+  expect_findings_drawn(wall, List.filled_by(150, i => finding(:stud, 8 * i, i % 3)))
+}
+
+test "the picture is traced and numbered just as on the answer sheet" (
+  drawn: FewSketches,
+  side: Side,
+) {
+  var wall = samples.sketched_wall(samples.buildable(drawn))
+  wall.camera.side = side
+  answers = answer_page.draw(wall, made_up_survey(wall, Verdict.all))
+  svg = page_for(wall, drawn.map(sketch => finding(:gap, 35 * sketch.x, 35 * sketch.y)))
+  expect between(svg, "<svg x=", "The wall is") == between(answers, "<svg x=", "The wall is")
+  expect between(svg, `<g fill="none"`, "</g>") == between(answers, `<g fill="none"`, "</g>")
+  expect between(svg, "<line ", "/>") == between(answers, "<line ", "/>")
+  expect between(svg, "<g transform=", "</g>")
+    == between(answers, "<g transform=", "</g>")[..wall.features.size]
+}
+
+const one_of_each = [finding(:gap, 150, 50), finding(:stud, 20, 50), finding(:stud, 20, 150)]
+
+test "each grade has its own symbol, in black and white, as the key shows" {
+  svg = page_for(samples.winter_wall([samples.stud("Post", 0)]), one_of_each)
+  looks = tags_in(svg).map(tag => between(tag, ` height="18"`, ">finding")[0])
+  expect looks[..3] == [looks[5], looks[3], looks[4]]
+  expect Set.of(looks.map(look => between(look, `<path d="`, `"`)[0])).size == 3
+  expect looks.all(look => between(look, "#", `"`).all(color => color is "000" | "fff"))
+
+  meanings = between(svg, ">finding</text></g>", ":").map(text => "{text.cut('>').1 else ""}")
+  expect meanings == ["Paired", "Spare", "False alarm"]
+}
+
+test "the page has the grades as they're printed, and a name can't add markup" {
+  svg = page_for(samples.winter_wall([samples.stud("<Post>", 0)]), one_of_each, "<Kim> & co")
+  expect not svg.contains("<Kim>") and not svg.contains("<Post>")
+  expect between(svg, "font-size='15.0'>", "<")[2..].map(line => html.unescape(line)) == [
+    "Grades: <Kim> & co",
+    "Feature 1, <Post>: found by finding 2",
+    "Finding 1, gap at [150, 50]: false alarm",
+    "Finding 3, stud at [20, 150]: spare",
+    "Found 1 of 1, with 1 false alarm.",
+    "Key",
+  ]
+}

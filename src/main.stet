@@ -5,6 +5,7 @@ import system
 import ./answer_page
 import ./description { Description }
 import ./grade_sheet
+import ./graded_page
 import ./grading { Grades }
 import ./grid { Grid }
 import ./picture
@@ -20,7 +21,7 @@ claim never uses save except [run]
 // Simulates a thermal camera's view of a wall, and prints which hidden features could be noticed.
 data Options {
   wall: cli.File,                // the wall's description, in JSON
-  out: cli.File,                 // the folder for picture.svg and answers.svg
+  out: cli.File,                 // the folder for picture.svg, answers.svg and any graded.svg
   grade: cli.File?,              // a trainee's report to grade, in JSON
   max_cells: Size = 10_000_000,  // refuse a larger grid, which could use up the memory
 }
@@ -61,27 +62,42 @@ fn read_report(file: Path, described: Description) -> Report {
 
 fn picture_in(folder: Path) -> Path { "{folder}/picture.svg" }
 fn answers_in(folder: Path) -> Path { "{folder}/answers.svg" }
+fn graded_in(folder: Path) -> Path { "{folder}/graded.svg" }
 
-fn save(folder: Path, wall_file: Path, report_file: Path?, practice: Str, answers: Str) {
+fn save(
+  folder: Path,
+  wall_file: Path,
+  report_file: Path?,
+  practice: Str,
+  answers: Str,
+  graded: Text?,
+) {
   claim never uses files except [io.is_same_file, io.make_folders, io.lock, io.remove, io.save]
 
-  // The old answers are gone before the picture changes, and the new ones only come after it.
+  // The old answers and grades are gone before the picture changes, and the new ones only come
+  // after it.
   claim before io.remove(_, _) { io.lock returned _ }
   claim before io.save(file, contents, _) {
-    io.remove(answers_in(folder), true) returned _
-      and if io.save called {
-        io.save(picture_in(folder), practice, true) returned _
+    io.remove(graded_in(folder), true) returned _
+      and io.remove(answers_in(folder), true) returned _
+      and match io.save.calls.size {
+        0 => file == picture_in(folder) and contents == practice
+        1 => io.save(picture_in(folder), practice, true) returned _
           and file == answers_in(folder)
           and contents == answers
-      } else {
-        file == picture_in(folder) and contents == practice
+        else => io.save(answers_in(folder), answers, true) returned _
+          and file == graded_in(folder)
+          and graded is some(page)
+          and contents == page
       }
   }
 
   claim if succeeds { io.save(answers_in(folder), answers, true) returned _ }
+  claim if succeeds and graded is some(page) { io.save(graded_in(folder), page, true) returned _ }
 
-  (picture_file, answers_file) = (picture_in(folder), answers_in(folder))
-  for file in [picture_file, answers_file] {
+  (picture_file, answers_file, graded_file) =
+    (picture_in(folder), answers_in(folder), graded_in(folder))
+  for file in [picture_file, answers_file, graded_file] {
     if io.is_same_file(wall_file, file) {
       fail Failure(:refused, "the output would overwrite the description")
     }
@@ -92,12 +108,14 @@ fn save(folder: Path, wall_file: Path, report_file: Path?, practice: Str, answer
   }
 
   io.make_folders(folder)
-  _lock = io.lock("{folder}/")  // Without it, two runs could each leave one of the files.
+  _lock = io.lock("{folder}/")  // Without it, two runs could each leave some of the files.
 
-  // The old answers go first, so that a run that's cut short can't leave them with a new picture.
+  // The old pages go first, so that a run that's cut short can't leave them with a new picture.
+  io.remove(graded_file)
   io.remove(answers_file)
   io.save(picture_file, practice)
   io.save(answers_file, answers)
+  if graded is some(page) { io.save(graded_file, page) }
 }
 
 fn run(options: Options) {
@@ -127,11 +145,16 @@ fn run(options: Options) {
   }
 
   // Files only change once the wall is accepted, and each page is saved as it was drawn.
-  claim before save(_, _, _, practice, answers) {
+  claim before save(_, _, _, practice, answers, graded) {
     last picture.practice returned practice_page
       and practice == practice_page
       and last answer_page.draw returned answer_sheet
       and answers == answer_sheet
+      and if options.grade is none {
+        graded is none
+      } else {
+        last graded_page.draw returned page and graded == page
+      }
   }
 
   // What's printed is the list of answers, and then the grades if they were asked for.
@@ -158,13 +181,15 @@ fn run(options: Options) {
   found = Survey(built, cells) catch e { fail Failure(:refused, "{e}") }
   practice = picture.practice(built.description, found.picture)
   answers = answer_page.draw(built.description, found)
-  var printed = sheet.as_text(built.description, found.answers)
+  var printed = sheet.as_text(built.description, found.answers), graded: Text? = none
   if handed_in is some(to_grade) {
     grades = Grades(built.description, found.answers, to_grade.findings)
     printed.add(grade_sheet.as_text(to_grade, found.answers, grades))
+    graded = graded_page.draw(built.description, found, to_grade, grades)
   }
 
-  save(options.out.path(), options.wall.path(), report_file, practice, answers) catch io.Error(e) {
+  (folder, wall_file) = (options.out.path(), options.wall.path())
+  save(folder, wall_file, report_file, practice, answers, graded) catch io.Error(e) {
     fail Failure(:output_lost, "{e}")
   }
 

@@ -127,7 +127,7 @@ test "refuses a grid that's too large before it uses up the memory" with scenari
 
 test "never writes over the description" with scenarios {
   with_hall(() => {
-    file = each("picture.svg", "answers.svg")
+    file = each("picture.svg", "answers.svg", "graded.svg")
     write_file(file, hall)
     expect run_command("{file} -o .") == refused("the output would overwrite the description")
     expect read_file(file) == hall
@@ -546,7 +546,7 @@ test "says what's wrong with a report or its file" with scenarios {
 
 test "never writes over the report" with scenarios {
   with_hall(() => {
-    file = each("picture.svg", "answers.svg")
+    file = each("picture.svg", "answers.svg", "graded.svg")
     write_file(file, report_of([]))
     expect run_command("wall.json -o . --grade {file}")
       == refused("the output would overwrite the report")
@@ -570,5 +570,71 @@ test "the seed changes no grade" (seed: Int) with scenarios {
       Found 1 of 3, with 1 false alarm.
 
       """
+  })
+}
+
+// Leaves a report in report.json, and its graded page in out.
+fn grade_hall() {
+  write_file("report.json", report_of([("stud", 20, 50)]))
+  expect run_command("wall.json -o out --grade report.json").exit_code == 0
+}
+
+fn pages() -> List<Text?> {
+  ["picture", "answers", "graded"].map(name => read_file("out/{name}.svg"))
+}
+
+test "grading adds a page and changes no other, and the next run removes it" with scenarios {
+  with_hall(() => {
+    grade_hall()
+    with_grades = pages()
+    expect with_grades[2] is some(svg) and svg.contains(">Feature 1, Post: found by finding 1<")
+    expect photo_in("out/graded.svg") == photo_in("out/picture.svg")
+
+    expect run_command("wall.json -o out") == CommandResult { stdout: hall_answers }
+    expect pages() == [with_grades[0], with_grades[1], none]
+  })
+}
+
+test "a run that's refused leaves all three pages as they were" with scenarios {
+  with_hall(() => {
+    grade_hall()
+    earlier = pages()
+    write_other_wall()
+    write_file("stray.json", report_of([("stud", 201, 50)]))
+    (inputs, exit_code) = each(
+      ("other.json --grade stray.json", 1),
+      ("other.json --grade wall.json", 1),
+      ("other.json --grade none.json", 2),
+      ("other.json --grade report.json --max-cells 1", 1),
+      ("report.json", 1),
+    )
+
+    result = run_command("{inputs} -o out")
+    expect result.exit_code == exit_code and result.stdout == ""
+    expect pages() == earlier
+  })
+}
+
+test "a run that grades and one that doesn't act as if one ran after the other" with scenarios {
+  with_hall(() => {
+    write_other_wall()
+    write_file("report.json", report_of([]))
+    check_concurrent("wall.json -o out --grade report.json", "other.json -o out")
+  })
+}
+
+test "whatever fails, a graded page is never left with another wall's picture" with scenarios {
+  with_hall(() => {
+    grade_hall()
+    write_other_wall()
+
+    grade = each("", " --grade report.json")
+    result = simulate(() => run_command("other.json -o out{grade}"))
+    has_new_picture = read_file("out/picture.svg") is some(svg) and svg.contains("Porch")
+    graded = read_file("out/graded.svg")
+    if graded is some(page) { expect page.contains("Porch") == has_new_picture }
+    if result.exit_code == 0 {
+      expect has_new_picture and (graded is none) == grade.is_empty()
+    }
   })
 }

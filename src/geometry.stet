@@ -28,6 +28,13 @@ fn Span.distance(self, at: Int) -> Int { max(max(@start - at, at - @end), 0) }
 // One cubic millimeter of the wall.
 pub data Spot { x: Int, y: Int, depth: Int }
 
+// The square of the distance along the wall's face to the nearest point of that millimeter.
+pub spec fn Spot.squared_distance(self, x: Int, y: Int) -> Int {
+  across = if x <= @x { @x - x } else { x - (@x + 1) }
+  up = if y <= @y { @y - y } else { y - (@y + 1) }
+  across * across + up * up
+}
+
 pub data Block { x: Span, y: Span, depth: Span }
 
 pub fn Block.has(self, spot: Spot) -> Bool {
@@ -61,7 +68,19 @@ fn Block.shared_spot(self, other: Block) -> Spot? {
 }
 
 fn Block.squared_distance(self, x: Int, y: Int) -> Int {
+  claim any spot: Spot { @has(spot) and spot.squared_distance(x, y) == result }
+  claim every spot: Spot {
+    if @has(spot) { spot.squared_distance(x, y) >= result }
+  }
+
+  spec nearest = Spot {
+    x: x.clamp(@x.start, @x.end - 1),
+    y: y.clamp(@y.start, @y.end - 1),
+    depth: @depth.start,
+  }
+
   (across, up) = (@x.distance(x), @y.distance(y))
+  prove @has(nearest) and nearest.squared_distance(x, y) == across * across + up * up
   across * across + up * up
 }
 
@@ -87,6 +106,11 @@ pub fn Shape.shared_spot(self, other: Shape) -> Spot? {
 
 // The square of the distance along the wall's face to the shape's nearest point, ignoring depth.
 pub fn Shape.squared_distance(self, x: Int, y: Int) -> Int {
+  claim any spot: Spot { @has(spot) and spot.squared_distance(x, y) == result }
+  claim every spot: Spot {
+    if @has(spot) { spot.squared_distance(x, y) >= result }
+  }
+
   @blocks.map(block => block.squared_distance(x, y)).min() else panic("a shape has a block")
 }
 

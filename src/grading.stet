@@ -1,9 +1,11 @@
 // Grades a trainee's findings against the answers.
 import ./description { Description, Feature }
-import ./pairing { Pair }
+import ./geometry { Spot }
+import ./layout
+import ./pairing { Pair, size_of }
 import ./report { Finding, Kind }
 import ./survey { Answer }
-import ./wall { Placed }
+import ./wall { Placed, is_shape_of }
 
 // `found` has the index of the finding.
 pub type FeatureGrade = found(Size) | missed | not_counted
@@ -19,13 +21,112 @@ pub data Grades { features: List<FeatureGrade>, findings: List<FindingGrade> }
 
 type Candidate { pair: Pair, squared_distance: Int }
 
+// The ticket's rules, for the claims. They share nothing with the code that they judge.
+spec fn fits(finding: Finding, feature: Feature, wall: Description) -> Bool {
+  opaque
+
+  is_its_kind = match finding.kind {
+    :stud => feature is :stud(_)
+    :gap => feature is :gap(_)
+    :pipe | :cable => feature is :pipe(_) | :cable(_)
+  }
+
+  x = match wall.camera.side {
+    :inside => finding.at_mm.0
+    :outside => wall.width_mm - finding.at_mm.0
+  }
+
+  is_its_kind and any spot: Spot {
+    layout.fills(feature, wall, spot)
+      and spot.squared_distance(x, finding.at_mm.1) <= wall.reach_mm * wall.reach_mm
+  }
+}
+
+spec fn counts(answer: Answer) -> Bool { answer.verdict is :noticeable and not answer.is_close }
+
+spec fn may_pair(
+  wall: Description,
+  answers: [Answer],
+  findings: [Finding],
+  i: Int,
+  j: Int,
+) -> Bool {
+  0 <= i < answers.size
+    and 0 <= j < findings.size
+    and counts(answers[i])
+    and fits(findings[j], answers[i].placed.feature, wall)
+}
+
+// It gives counted features findings that fit them, one to one.
+spec fn is_allowed(
+  finding_of: [Size?],
+  wall: Description,
+  answers: [Answer],
+  findings: [Finding],
+) -> Bool {
+  finding_of.size == answers.size
+    and pairing.is_one_to_one(finding_of)
+    and every i, paired in finding_of {
+      if paired is some(j) { may_pair(wall, answers, findings, i, j) }
+    }
+}
+
+// The answers are this wall's, so each shape is where its feature was described.
+spec fn are_placed_in(answers: [Answer], wall: Description) -> Bool {
+  every answer in answers {
+    is_shape_of(answer.placed.shape, answer.placed.feature, wall)
+  }
+}
+
 pub fn Grades.new(wall: Description, answers: [Answer], findings: [Finding]) -> Grades {
-  finding_of = pairing.choose(answers.size, candidates(wall, answers, findings))
+  proved require are_placed_in(answers, wall)
+  claim result.features.size == answers.size and result.findings.size == findings.size
+
+  // Just the counted features are found or missed, and only a finding that fits can find one.
+  claim every i, grade in result.features {
+    match grade {
+      :found(j) => may_pair(wall, answers, findings, i, j)
+      :missed => counts(answers[i])
+      :not_counted => not counts(answers[i])
+    }
+  }
+
+  // A finding that's paired has found exactly one feature, and any other has found none.
+  claim every j, grade in result.findings { (grade == :paired) == result.features.has(:found(j)) }
+  claim every i, grade in result.features {
+    every earlier in 0..i { grade is not :found(_) or grade != result.features[earlier] }
+  }
+
+  // Just the findings that fit no feature at all, counted or not, are false alarms.
+  claim every j, grade in result.findings {
+    (grade == :false_alarm)
+      == every answer in answers { not fits(findings[j], answer.placed.feature, wall) }
+  }
+
+  // No other pairing finds more features.
+  claim every other: List<Size?> {
+    if is_allowed(other, wall, answers, findings) {
+      size_of(other) <= result.features.count(grade => grade is :found(_))
+    }
+  }
+
+  pairs = candidates(wall, answers, findings)
+  finding_of = pairing.choose(answers.size, pairs)
+  features = List.filled_by(answers.size, i => match finding_of[i] {
+    some(finding) => FeatureGrade.found(finding)
+    none => if is_counted(answers[i]) { :missed } else { :not_counted }
+  })
+
+  prove features.count(grade => grade is :found(_)) == size_of(finding_of) by {
+    counts_agree(features, finding_of)
+  }
+
+  prove every other: List<Size?> {
+    if is_allowed(other, wall, answers, findings) { pairing.is_pairing(other, pairs) }
+  }
+
   Grades {
-    features: List.filled_by(answers.size, i => match finding_of[i] {
-      some(finding) => FeatureGrade.found(finding)
-      none => if is_counted(answers[i]) { :missed } else { :not_counted }
-    }),
+    features,
     findings: List.filled_by(findings.size, i => if finding_of.has(i) {
       FindingGrade.paired
     } else if answers.any(answer => fit(findings[i], answer.placed, wall) is not none) {
@@ -36,20 +137,77 @@ pub fn Grades.new(wall: Description, answers: [Answer], findings: [Finding]) -> 
   }
 }
 
+proof fn counts_agree(features: [FeatureGrade], finding_of: [Size?]) {
+  require features.size == finding_of.size
+  require every i, grade in features { (grade is :found(_)) == (finding_of[i] is not none) }
+  claim features.count(grade => grade is :found(_)) == size_of(finding_of)
+}
+
 fn is_counted(answer: Answer) -> Bool { answer.verdict == :noticeable and not answer.is_close }
 
-// Each counted feature with each finding that fits it, nearest first. The sort is stable, so ties
-// go to the earlier feature, and then the earlier finding.
+// Each counted feature with each finding that fits it, nearest first.
 fn candidates(wall: Description, answers: [Answer], findings: [Finding]) -> List<Pair> {
+  proved require are_placed_in(answers, wall)
+  claim every pair in result {
+    may_pair(wall, answers, findings, pair.feature, pair.finding)
+  }
+
+  claim every i in 0..answers.size {
+    every j in 0..findings.size {
+      if may_pair(wall, answers, findings, i, j) { pairing.is_among(result, i, j) }
+    }
+  }
+
   var fitting = List<Candidate>()
   for feature, answer in answers {
+    invariant every each in fitting {
+      may_pair(wall, answers, findings, each.pair.feature, each.pair.finding)
+    }
+
+    invariant every i in 0..feature {
+      every j in 0..findings.size {
+        if may_pair(wall, answers, findings, i, j) { is_listed(fitting, i, j) }
+      }
+    }
+
     if not is_counted(answer) { continue }
     for finding, seen in findings {
+      invariant every each in fitting {
+        may_pair(wall, answers, findings, each.pair.feature, each.pair.finding)
+      }
+
+      invariant every i in 0..feature {
+        every j in 0..findings.size {
+          if may_pair(wall, answers, findings, i, j) { is_listed(fitting, i, j) }
+        }
+      }
+
+      invariant every j in 0..finding {
+        if may_pair(wall, answers, findings, feature, j) { is_listed(fitting, feature, j) }
+      }
+
       if fit(seen, answer.placed, wall) is some(squared_distance) {
         fitting.push(Candidate { pair: Pair { feature, finding }, squared_distance })
       }
     }
   }
+
+  nearest_first(fitting)
+}
+
+spec fn is_listed(fitting: [Candidate], feature: Int, finding: Int) -> Bool {
+  any each in fitting {
+    each.pair.feature == feature and each.pair.finding == finding
+  }
+}
+
+// The sort is stable, so ties go to the earlier feature, and then the earlier finding.
+fn nearest_first(take fitting: List<Candidate>) -> List<Pair> {
+  claim every pair in result {
+    any each in old fitting { each.pair == pair }
+  }
+
+  claim every each in old fitting { result.has(each.pair) }
 
   fitting.sort_by_int(candidate => candidate.squared_distance)
   fitting.map(candidate => candidate.pair)
@@ -57,6 +215,9 @@ fn candidates(wall: Description, answers: [Answer], findings: [Finding]) -> List
 
 // Returns the square of the distance between them if the finding fits the feature.
 fn fit(finding: Finding, placed: Placed, wall: Description) -> Int? {
+  proved require is_shape_of(placed.shape, placed.feature, wall)
+  claim (result is not none) == fits(finding, placed.feature, wall)
+
   if not looks_like(placed.feature, finding.kind) { return none }
 
   (from_left, y) = finding.at_mm

@@ -92,6 +92,17 @@ fn save(
       }
   }
 
+  // Nothing is removed or replaced until it's known to be neither the wall nor the report.
+  claim before io.remove(file, _) {
+    io.is_same_file(wall_file, file) returned false
+      and if report_file is some(input) { io.is_same_file(input, file) returned false }
+  }
+
+  claim before io.save(file, _, _) {
+    io.is_same_file(wall_file, file) returned false
+      and if report_file is some(input) { io.is_same_file(input, file) returned false }
+  }
+
   claim if succeeds { io.save(answers_in(folder), answers, true) returned _ }
   claim if succeeds and graded is some(page) { io.save(graded_in(folder), page, true) returned _ }
 
@@ -122,7 +133,7 @@ fn run(options: Options) {
   // No grid is ever made that's larger than the user allows.
   claim every Grid.new returned made { made.cell_count() <= options.max_cells }
 
-  // Both pages, and what's printed, come from one survey of the wall that was read.
+  // The pages, and what's printed, come from one survey of the wall that was read.
   claim Survey.new.calls.size <= 1
   claim before Wall.new(described) {
     last description.parse returned parsed and identical(described, parsed)
@@ -142,6 +153,34 @@ fn run(options: Options) {
 
   claim before sheet.as_text(_, listed) {
     last Survey.new returned found and identical(listed, found.answers)
+  }
+
+  // The report that was read is graded against those answers, and only if it's all on the picture.
+  // The same grades are printed and drawn.
+  claim before Grades.new(described, answers, findings) {
+    last Wall.new returned built
+      and identical(described, built.description)
+      and last Survey.new returned found
+      and identical(answers, found.answers)
+      and last report.parse returned parsed
+      and findings == parsed.findings
+      and every finding in findings { report.is_on_picture(finding, described) }
+  }
+
+  claim before grade_sheet.as_text(_, _, listed) {
+    last Grades.new returned given and listed == given
+  }
+
+  claim before graded_page.draw(_, drawn, _, marked) {
+    last Survey.new returned found
+      and identical(drawn, found)
+      and last Grades.new returned given
+      and marked == given
+  }
+
+  // The files that `save` keeps clear of are the ones that the user named.
+  claim before save(_, kept_wall, kept_report, _, _, _) {
+    kept_wall == options.wall.path() and kept_report == options.grade?.path()
   }
 
   // Files only change once the wall is accepted, and each page is saved as it was drawn.

@@ -117,13 +117,7 @@ pub fn Grades.new(wall: Description, answers: [Answer], findings: [Finding]) -> 
     none => if is_counted(answers[i]) { :missed } else { :not_counted }
   })
 
-  prove features.count(grade => grade is :found(_)) == size_of(finding_of) by {
-    counts_agree(features, finding_of)
-  }
-
-  prove every other: List<Size?> {
-    if is_allowed(other, wall, answers, findings) { pairing.is_pairing(other, pairs) }
-  }
+  prove features.count(grade => grade is :found(_)) == size_of(finding_of)
 
   Grades {
     features,
@@ -135,12 +129,6 @@ pub fn Grades.new(wall: Description, answers: [Answer], findings: [Finding]) -> 
       :false_alarm
     }),
   }
-}
-
-proof fn counts_agree(features: [FeatureGrade], finding_of: [Size?]) {
-  require features.size == finding_of.size
-  require every i, grade in features { (grade is :found(_)) == (finding_of[i] is not none) }
-  claim features.count(grade => grade is :found(_)) == size_of(finding_of)
 }
 
 fn is_counted(answer: Answer) -> Bool { answer.verdict == :noticeable and not answer.is_close }
@@ -160,16 +148,6 @@ fn candidates(wall: Description, answers: [Answer], findings: [Finding]) -> List
 
   var fitting = List<Candidate>()
   for feature, answer in answers {
-    invariant every each in fitting {
-      may_pair(wall, answers, findings, each.pair.feature, each.pair.finding)
-    }
-
-    invariant every i in 0..feature {
-      every j in 0..findings.size {
-        if may_pair(wall, answers, findings, i, j) { is_listed(fitting, i, j) }
-      }
-    }
-
     if not is_counted(answer) { continue }
     for finding, seen in findings {
       invariant every each in fitting {

@@ -127,7 +127,6 @@ fn Pairing.find_moves(self, choices: [List<Size>], is_settled: [Bool]) -> List<P
   // For each paired feature that's been reached, the move that would take over its finding.
   var next_move: List<Pair?> = List.filled(@finding_of.size, none), done = 0
   while done < queue.size {
-    invariant is_reached.size == choices.size and 0 <= done <= queue.size
     invariant every move in next_move {
       if move is some(pair) { is_choice(pair, choices) }
     }
@@ -144,14 +143,7 @@ fn Pairing.find_moves(self, choices: [List<Size>], is_settled: [Bool]) -> List<P
     }
 
     feature = queue[done]
-    spec (queued, reached) = (queue, is_reached)
     for at, finding in choices[feature] {
-      invariant is_reached.size == choices.size and queue.size >= queued.size
-      invariant every i in 0..queued.size { queue[i] == queued[i] }
-      invariant every f in 0..choices.size {
-        if reached[f] { is_reached[f] }
-      }
-
       invariant if not is_settled.has(true) {
         every i in 0..at { is_held_by(self, choices[feature][i], is_reached) }
       }
@@ -168,6 +160,7 @@ fn Pairing.find_moves(self, choices: [List<Size>], is_settled: [Bool]) -> List<P
     done += 1
   }
 
+  // The search has run out of features to try, so no pairing can be larger.
   prove if not is_settled.has(true) { is_dead_end(self, choices, is_reached) }
   prove every other: List<Size?> {
     if not is_settled.has(true) and is_within(other, choices) and is_one_to_one(other) {

@@ -56,6 +56,7 @@ None.
 - A run whose wall or report is the folder's picture.svg, answers.svg or graded.svg is refused with
   exit 1, even without `--grade`.
 - On the graded page a finding is a dot, which a line joins to a tag such as "finding 2". Tags cover
-  no number or dot, and go below the picture when it has no room left.
+  no number or dot, and go below the picture when it has no room left. A dot is always at its
+  finding's place, even on top of a feature's number.
 - A refused wall or report changes no file. A save that fails may leave a picture with no answer
   sheet, or both with no graded page.

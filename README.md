@@ -2,7 +2,8 @@
 
 Makes practice thermal pictures for trainee home inspectors. You describe a wall and what's hidden
 in it. The program solves the heat flow through a three-dimensional grid, adds the camera's blur and
-noise, and says which features could be noticed.
+noise, and says which features could be noticed. It also grades a trainee's report of what
+they saw.
 
     stet build
     tmp/main examples/kitchen.json -o tmp/kitchen
@@ -10,7 +11,8 @@ noise, and says which features could be noticed.
 
 Each run prints the answers, and saves two files in the folder:
 
-- **picture.svg**, for the trainee: the false-color picture and its temperature scale.
+- **picture.svg**, for the trainee: the false-color picture, its temperature scale, and rulers in
+  millimeters from the picture's own bottom left corner, even when it's seen from outside.
 - **answers.svg**: the same picture with each feature traced and numbered, and a table of verdicts.
 
 To judge a feature, the wall is solved again without it, and the largest change on the camera's side
@@ -31,11 +33,11 @@ don't depend on the scale.
 
 Any verdict ends in **(close)** if the size of its Blurred number is from three quarters to five
 quarters of the noise, both included. With a noise of 0, none does. Smaller cells could change such a
-verdict, so don't hold it against a trainee. It still counts as usual, and a line below the score
-says how many there are.
+verdict, so it's left out of a trainee's grades. The answer sheet tallies it as usual, and a line
+below the tally says how many there are.
 
-It exits with 1 if the wall is refused, 2 for a wrong command line or a file that can't be read, and
-3 if the output can't be written.
+It exits with 1 if the wall or the report is refused, 2 for a wrong command line or a file that can't
+be read, and 3 if the output can't be written.
 
 ## Describing a wall
 
@@ -61,7 +63,7 @@ from the inside face. Layers go from the inside out, and are numbered from 1.
 
 | Part | Needs | May have (default) |
 |-|-|-|
-| wall | `width_mm`, `height_mm`, `inside_c`, `outside_c`, `layers` | `title`, which the trainee sees, `features`, `camera`, `cell_mm` (15) |
+| wall | `width_mm`, `height_mm`, `inside_c`, `outside_c`, `layers` | `title`, which the trainee sees, `features`, `camera`, `cell_mm` (15), `reach_mm` (50) |
 | layer | `material`, `thickness_mm` | `conductivity` in W/m·K (the material's) |
 | stud | `name`, `layer`, `left_mm` | `width_mm` (38), `bottom_mm` (0), `height_mm` (to the top), `material`: `wood` or `steel` (`wood`) |
 | gap | `name`, `layer`, `left_mm`, `width_mm` | `bottom_mm` (0), `height_mm` (to the top) |
@@ -78,6 +80,42 @@ from the inside face. Layers go from the inside out, and are numbered from 1.
 - The colors reach from the coldest pixel to the hottest. To bring out a faint mark beside a strong
   one, narrow them as on a real camera, with `"scale_c": [18.5, 20.5]`. A feature that this
   cuts off altogether is lost in colors.
+
+## Grading a trainee
+
+    tmp/main examples/kitchen.json -o tmp/kitchen --grade examples/kitchen-report.json
+
+A report has the trainee's name and their findings, which are numbered from 1. There may be none. A
+kind is `stud`, `gap`, `pipe` or `cable`, and a place is two whole numbers, read off the rulers.
+
+```json
+{"trainee": "Trainee 7", "findings": [{"kind": "stud", "at_mm": [420, 150]}]}
+```
+
+The grades are printed after the answers. The sample's end like this:
+
+    Feature 11, Oven circuit: found by finding 8
+    Feature 12, Porch light circuit: not counted
+    Finding 9, pipe at [2300, 900]: spare
+    Finding 10, stud at [2290, 1710]: false alarm
+    Found 8 of 10, with 1 false alarm.
+
+- A finding **fits** a feature of its kind that's no further away than the wall's `reach_mm`, from 0
+  to 100000. That's measured in a straight line to the nearest point of the feature at its full
+  width, ignoring depth. A pipe and a cable look alike, so either word fits both.
+- A feature is **counted** only if it's noticeable and not close.
+- Findings are paired with counted features that they fit, one to one, so that as many as possible
+  are **found**. The rest are **missed**. Where there's a choice, the nearest pairs are settled first,
+  skipping any that would lower the score. Ties go to the earlier feature, then the earlier finding.
+- An unpaired finding is a **false alarm** if it fits no feature, counted or not. Otherwise it's
+  **spare**, and costs nothing.
+
+The run also saves **graded.svg**, to hand back: the traced picture with each finding on it, the
+grades, and a key. Any run that saves a picture removes an older graded.svg from its folder, so give
+each trainee a folder of their own.
+
+A report is refused if it has a missing or unknown field, an unknown kind, or a place beyond the
+picture's edges. Nothing is then printed or saved.
 
 ## How far to trust it
 
@@ -99,11 +137,13 @@ a verdict, lower `cell_mm`.
 
 On four cores the kitchen takes a second, or with 5 mm cells (7 million of them) a minute and 2.6 GB.
 A grid of over 10 million cells is refused unless you raise `--max-cells`. Each core solves a wall of
-its own, so more cores take more memory.
+its own, so more cores take more memory. Grading 200,000 findings adds under two seconds to the
+kitchen. But if hundreds of features are each within reach of hundreds of findings, pairing them can
+be slow: the worst that was tried took a second for 300 of each, and 100 seconds for 1,000.
 
 ## What's proved, and what's tested
 
-Proved, for every description that has been read. Reading the JSON is only tested.
+Proved, for every description and report that has been read. Reading the JSON is only tested.
 
 - **Places.** Each feature takes up just the space that was described, which is never empty. The
   cells fill the wall, each is wholly inside a feature or wholly outside it, and a feature gets just
@@ -125,11 +165,17 @@ Proved, for every description that has been read. Reading the JSON is only teste
   rule above. Writing the mark and counting the marks are only tested.
 - **The list of answers** has exactly one entry for each feature described, in order. Printing and
   drawing that list are only tested.
-- **The files.** The trainee's picture, the answer sheet and the printed answers are made from one
-  survey of the wall that was read, and a run only succeeds if it has saved and printed them. No file
-  changes until both pages are drawn. The old answers are removed first, then the picture is saved,
-  and then its answers. That this holds up against crashes, failing disks and overlapping runs is
-  only tested.
+- **Grades.** Each feature and each finding gets one grade. Just the counted features are found or
+  missed, a feature is found only by a finding that fits it as it was described, and no finding
+  finds two. No other pairing finds more. A finding is a false alarm exactly when it fits no feature.
+  A report with a place off the picture is never graded. Which pairs are chosen where there's a
+  choice is only tested, as are adding up the score and printing and drawing the grades.
+- **The files.** The pages and the printed answers are made from one survey of the wall that was
+  read, the same grades are printed and drawn, and a run only succeeds if it has saved and printed
+  them. No file changes until every page is drawn, and none is replaced or removed unless the system
+  has said that it's neither the wall nor the report. The old grades and answers are removed first,
+  then the picture is saved, then its answers, and then any grades. That this holds up against
+  crashes, failing disks and overlapping runs is only tested.
 
 The proofs don't say that a run finishes. A wall that's accepted can still have too many cells, or
 a heat flow that doesn't settle.
@@ -145,7 +191,11 @@ Only tested:
   With larger ones that also changes the grid, and so the numbers.
 - That the trainee's page would look different without a feature that's noticeable on its scale,
   that `scale_c` changes neither of an answer's numbers, and that the seed changes no verdict or mark.
-- The blur and the noise, that both pages show the same picture, and that runs repeat.
+- The blur and the noise, that all of the pages show the same picture, and that runs repeat.
+- The choice of pairs, against trying every pairing. That the seed changes no grade, and that
+  `--grade` changes nothing in picture.svg or answers.svg.
+- The rulers: that their labels are round, true and apart, and that they cover no pixel.
+- The graded page: each finding's place, number and symbol, and that its tag covers no number.
 - The drawings: the colors and their scale, each feature's tracing, number and row, that numbers
   don't cover each other, that ASCII text fits, and that the trainee's page names no feature or layer.
 

@@ -36,6 +36,17 @@ expect_exit 0 "$PROGRAM" -o again "$examples/kitchen.json"
 cmp lesson/picture.svg again/picture.svg
 cmp lesson/answers.svg again/answers.svg
 
+# Grading adds a page and changes no other. That page can't be the next run's input, even by a link.
+expect_exit 0 "$PROGRAM" "$examples/kitchen.json" -o again --grade "$examples/kitchen-report.json"
+expect_text out 'Found 8 of 10, with 1 false alarm.'
+expect_text again/graded.svg 'Found 8 of 10, with 1 false alarm.'
+cmp lesson/picture.svg again/picture.svg
+cmp lesson/answers.svg again/answers.svg
+cp wall.json again/graded.svg
+ln -s again/graded.svg link.json
+expect_exit 1 "$PROGRAM" link.json -o again
+cmp wall.json again/graded.svg
+
 # Running the oven's cable into the hot pipe is refused, and leaves the last lesson as it was.
 sed 's/"depth_mm": 25/"depth_mm": 35/; s/\[1080, 400\]/&, [1700, 400]/' \
   "$examples/kitchen.json" > clash.json

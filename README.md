@@ -92,7 +92,7 @@ kind is `stud`, `gap`, `pipe` or `cable`, and a place is two whole numbers, read
 {"trainee": "Trainee 7", "findings": [{"kind": "stud", "at_mm": [420, 150]}]}
 ```
 
-The grades are printed after the answers. The sample's end like this:
+The grades are printed after the answers. For the sample report, they end like this:
 
     Feature 11, Oven circuit: found by finding 8
     Feature 12, Porch light circuit: not counted

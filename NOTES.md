@@ -1,10 +1,14 @@
 # Notes
 
 ## Open questions about the spec
-None.
+- **May lagging pass through a cable?** The lagging ticket says that it takes the place of whatever it
+  passes through, except water. But it also makes the lagging part of its pipe, and SPEC.md refuses a
+  pipe and a cable in one cell (rule 1). That rule is kept: such a wall is refused, with both named,
+  and a cable may only touch the lagging. To allow it, say what becomes of the cable's heat there.
 
 ## Rules that must always hold
 1. A pipe and a cable never share a cell. Such a wall is refused, and I'm told the names of both.
+   A pipe's lagging is part of the pipe.
 2. A feature is called noticeable only if taking it out changes the surface temperature by more
    than the camera's noise.
 3. Every feature that I hid is on the answer sheet exactly once.
@@ -21,20 +25,27 @@ None.
 10. Every feature and every finding is in the printed grades exactly once.
 11. No run overwrites or removes its own wall or report, and `--grade` changes nothing in
     picture.svg or answers.svg.
+12. Lagging never displaces water, whatever the order of the features.
+13. A `lagging_mm` of 0 is the same as none, byte for byte, in all that's printed and saved.
 
 ## Other rules that a user would notice
-- The grid is cut along every face of every feature. So a pipe and a cable that only touch are
-  accepted, and a 1 mm overlap is refused, whatever `cell_mm` is. The first clash is the one named.
+- The grid is cut along every face of every feature, and of a pipe within its lagging. So a pipe and
+  a cable that only touch are accepted, and a 1 mm overlap is refused, whatever `cell_mm` is. The
+  first clash is the one named.
 - Two pipes, or two cables, may share a cell, as in a tee or a bundle.
 - A repeated name, or a feature that doesn't fit, is reported before any clash.
 - A pipe or a cable reaches half its diameter past each end of its route, and is cut off at the
   wall's edge. Any other feature that sticks out of the wall is refused, as is a route that leaves it.
+- Lagging is as thick past a pipe's ends as on its sides, and is cut off at the wall's edge too. It
+  may reach the inside or outside face, and is refused if it goes beyond. If the bare pipe doesn't
+  fit either, the refusal is the bare pipe's.
 - A pipe or a cable with an odd diameter has its extra millimeter to the right of its route, or above.
 - Two features can't have the same name, even with different case, spacing or invisible characters.
-- Where features overlap, a pipe or a cable displaces a stud, a stud displaces a gap, steel displaces
-  wood, and hotter water displaces cooler. Cables' heat adds up, and so does that of one
-  cable where it runs back along itself.
+- Where features overlap, a pipe, its lagging or a cable displaces a stud, a stud displaces a gap,
+  steel displaces wood, and hotter water displaces cooler. Cables' heat adds up, and so does that of
+  one cable where it runs back along itself.
 - Features are taken out one at a time, so one that another wholly duplicates isn't noticeable.
+  A pipe's lagging goes with it, so even water at the wall's own temperature can be noticeable.
 - A change is rounded to 0.001 °C before it's compared with the noise, and a tie isn't noticeable.
 - A feature that's lost in blur isn't noticeable, though it beats the noise on the wall.
 - A verdict that's marked as close is tallied and traced on the answer sheet as it would be without
@@ -47,8 +58,8 @@ None.
 - No heat crosses the wall's four edges. A picture from outside is mirrored left to right.
 - The rulers' labels are multiples of 1, 2 or 5 times a power of ten. A side of the picture that's
   too short for two labels has only 0.
-- Reach is measured to the space that a feature takes up, so a pipe's or a cable's ends and corners
-  are square. A finding anywhere inside a feature is at no distance from it.
+- Reach is measured to the space that a feature takes up, with any lagging, so a pipe's or a cable's
+  ends and corners are square. A finding anywhere inside a feature is at no distance from it.
 - The wall is checked before the report, and both before anything is solved. A report that can be
   read but isn't JSON is refused with exit 1.
 - A place is written without a point or an exponent. One that isn't, or is too large for 64 bits,

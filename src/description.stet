@@ -86,6 +86,7 @@ pub data Pipe {
   depth_mm: Position,
   diameter_mm: Diameter = 15,
   water_c: Celsius,
+  lagging_mm: Position = 0,  // Foam on every side. The depth and the diameter are the bare pipe's.
 }
 
 pub data Cable {

@@ -29,6 +29,7 @@ test "the defaults are those that README.md gives" {
   expect (stud.width_mm, stud.bottom_mm, stud.height_mm, stud.material) == (38, 0, none, :wood)
   expect (gap.bottom_mm, gap.height_mm) == (0, none)
   expect (pipe.diameter_mm, cable.diameter_mm, cable.wire_mm2) == (15, 10, 2.5)
+  expect pipe.lagging_mm == 0
   expect parse(sample).cell_mm == 15 and parse(sample).reach_mm == 50
   expect parse(sample.replace(`"noise_c": 0.08`, "")).camera.noise_c == 0.05
 }
@@ -50,6 +51,19 @@ test "the reach is a whole number from 0 to 100000" {
   expect complaint(`"camera"`, with_reach.replace("N", each("0", "100000"))) == "accepted"
   expect complaint(`"camera"`, with_reach.replace("N", each("-1", "100001", "1.5")))
     .starts_with(`"reach_mm": must be`)
+}
+
+test "lagging is a whole number from 0 to 100000" {
+  lagged = `"lagging_mm": N, "water_c"`
+  expect complaint(`"water_c"`, lagged.replace("N", each("0", "100000"))) == "accepted"
+  expect complaint(`"water_c"`, lagged.replace("N", each("-1", "100001", "1.5")))
+    .starts_with(`"features[2].lagging_mm": must be`)
+}
+
+test "only a pipe has lagging" {
+  (kind, index) = each((`"stud"`, 0), (`"gap"`, 1), (`"cable"`, 3))
+  message = complaint(kind, "{kind}, \"lagging_mm\": 0")
+  expect message.starts_with("\"features[{index}]\"") and message.ends_with("isn't allowed here")
 }
 
 test "a route has to go somewhere, level or plumb" {

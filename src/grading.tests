@@ -27,6 +27,13 @@ test "with no reach, a finding has to be on the feature, whose edges count" {
     == [:false_alarm, :paired, :spare, :spare, :false_alarm]
 }
 
+// With its lagging, the pipe reaches from 80 to 121.
+test "reach is measured to the outside of a pipe's lagging" {
+  wall = samples.winter_wall([samples.pipe("Riser", 100, 20, lagging_mm: 13)])
+  expect graded(wall, [29, 30, 100, 171, 172].map(x => finding(:pipe, x, 100))).findings
+    == [:false_alarm, :spare, :paired, :spare, :false_alarm]
+}
+
 test "only a feature that's noticeable and not close is found or missed" {
   (verdict, is_close) = (each(Verdict.all), each(false, true))
   wall = samples.winter_wall([samples.stud("Post", 80)])

@@ -1,5 +1,6 @@
-// Cuts a wall into cells. There's a cut along every face of every layer and feature, so a cell is
-// wholly inside a feature or wholly outside it, and a thin cable keeps its true size.
+// Cuts a wall into cells. There's a cut along every face of every layer and feature, with and
+// without its lagging. So a cell is wholly inside a feature or wholly outside it, and a thin cable
+// keeps its true size.
 part proofs/grid
 
 import ./description { Length }
@@ -42,12 +43,12 @@ spec fn Grid.is_cut_along(self, shape: Shape) -> Bool {
   }
 }
 
-// The cells fill this wall, and none is partly in one of its features.
+// The cells fill this wall, and none is partly in one of its features, or in a pipe's water.
 pub spec fn Grid.is_cut_for(self, wall: Wall) -> Bool {
   end_of(@columns) == wall.description.width_mm
     and end_of(@rows) == wall.description.height_mm
     and end_of(@slices) == layout.depth_behind(wall.description, wall.description.layers.size)
-    and every placed in wall.hidden { @is_cut_along(placed.shape) }
+    and every placed in wall.hidden { @is_cut_along(placed.shape) and @is_cut_along(placed.bare) }
 }
 
 // The count can be more than an Int holds.
@@ -61,7 +62,7 @@ pub fn Grid.new(wall: Wall, max_cells: Size = Size.max_items()) -> Grid {
   claim if fails { cut never called }
 
   described = wall.description
-  blocks = wall.hidden.flat_map(placed => placed.shape.blocks)
+  blocks = wall.hidden.flat_map(placed => placed.shape.blocks + placed.bare.blocks)
   prove every placed in wall.hidden {
     every block in placed.shape.blocks { blocks.has(block) }
   }

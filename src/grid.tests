@@ -51,3 +51,10 @@ test "a pipe and a cable that touch share no cell, however coarse the grid" (cel
   pipe_cells = Set.of(grid.cells_in(built.hidden[0].shape))
   expect not grid.cells_in(built.hidden[1].shape).any(cell => pipe_cells.has(cell))
 }
+
+test "the grid is cut along the faces of both a pipe and its lagging" {
+  features = [samples.pipe("Pipe", 100, 30, lagging_mm: 13)]
+  grid = Grid(Wall(Description { ..samples.winter_wall(features), cell_mm: 200 }))
+  expect grid.columns.map(cell => cell.end) == [80, 93, 108, 121, 200]
+  expect grid.slices.map(cell => cell.end) == [12, 17, 30, 45, 58, 72, 85]
+}

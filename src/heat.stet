@@ -145,7 +145,7 @@ fn Model.install(edit self, placed: Placed) {
         or (placed.feature is :cable(_) and @grid.is_cell_of(cell, placed.shape)))
   }
 
-  cells = @grid.cells_in(placed.shape)
+  cells = @grid.cells_in(placed.bare)
   conductivity = match placed.feature {
     :gap(gap) =>
       materials.air_space_conductivity(meters(@described.layers[gap.layer - 1].thickness_mm))

@@ -3,8 +3,22 @@
 import ./description { Description, Feature, Length, Point }
 import ./geometry { Spot }
 
-// A feature fills a spot if the instructor put it there.
+// A feature fills a spot if the instructor put it there. A pipe's lagging is part of the pipe.
 pub spec fn fills(feature: Feature, wall: Description, spot: Spot) -> Bool {
+  match feature {
+    :pipe(pipe) => is_in_wall(wall, spot)
+      and is_on_route(
+        pipe.route_mm,
+        pipe.depth_mm - pipe.lagging_mm,
+        pipe.lagging_mm + pipe.diameter_mm + pipe.lagging_mm,
+        spot,
+      )
+    else => fills_bare(feature, wall, spot)
+  }
+}
+
+// The same, but leaving out any lagging.
+pub spec fn fills_bare(feature: Feature, wall: Description, spot: Spot) -> Bool {
   is_in_wall(wall, spot) and match feature {
     :stud(stud) => is_in_layer(wall, stud.layer, spot)
       and stud.left_mm <= spot.x < stud.left_mm + stud.width_mm
@@ -85,7 +99,8 @@ pub spec fn fits(feature: Feature, wall: Description) -> Bool {
       and wall.layers[gap.layer - 1].material.is_insulation
       and gap.left_mm + gap.width_mm <= wall.width_mm
       and gap.bottom_mm < top_of(wall, gap.bottom_mm, gap.height_mm) <= wall.height_mm
-    :pipe(pipe) => route_fits(wall, pipe.route_mm, pipe.depth_mm + pipe.diameter_mm)
+    :pipe(pipe) => pipe.lagging_mm <= pipe.depth_mm
+      and route_fits(wall, pipe.route_mm, pipe.depth_mm + pipe.diameter_mm + pipe.lagging_mm)
     :cable(cable) => route_fits(wall, cable.route_mm, cable.depth_mm + cable.diameter_mm)
   }
 }

@@ -31,8 +31,8 @@ pub fn gap(name: Str, left_mm: Int, width_mm: Int) -> Feature {
 }
 
 // A 15 mm pipe from the floor to the ceiling.
-pub fn pipe(name: Str, x: Int, depth_mm: Int) -> Feature {
-  :pipe(Pipe { name, route_mm: [(x, 0), (x, 200)], depth_mm, water_c: 60.0 })
+pub fn pipe(name: Str, x: Int, depth_mm: Int, lagging_mm: Int = 0) -> Feature {
+  :pipe(Pipe { name, route_mm: [(x, 0), (x, 200)], depth_mm, water_c: 60.0, lagging_mm })
 }
 
 // A 10 mm cable from one side to the other.

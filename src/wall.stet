@@ -1,12 +1,13 @@
 // Puts each feature in its place, and refuses a wall that couldn't be built.
-import ./description { Description, Feature, Length, Point, Position, Route, name_key }
+import ./description { Description, Feature, Length, Pipe, Point, Position, Route, name_key }
 import ./geometry { Block, Shape, Span, Spot }
-import ./layout { fills, fits }
+import ./layout { fills, fills_bare, fits }
 
 pub type Refusal =
   | clash(pipe: Text, cable: Text, spot: Spot)
   | repeated_name(Text)
   | sticks_out(Text)
+  | lagging_sticks_out(Text)
   | no_such_layer(name: Text, layer: Int)
   | not_insulation(name: Text, layer: Int)
 
@@ -16,13 +17,15 @@ pub fn Refusal.message(self) -> Text {
       + "at x {spot.x}, y {spot.y}, depth {spot.depth} mm"
     :repeated_name(name) => "two features are named \"{name}\""
     :sticks_out(name) => "\"{name}\" sticks out of the wall"
+    :lagging_sticks_out(name) => "the lagging of pipe \"{name}\" sticks out of the wall"
     :no_such_layer(name, layer) => "\"{name}\" is in layer {layer}, which the wall doesn't have"
     :not_insulation(name, layer) => "gap \"{name}\" is in layer {layer}, which isn't insulation"
   }
 }
 
-// A feature, and the space that it takes up.
-pub data Placed { feature: Feature, shape: Shape }
+// A feature, and the space that it takes up. The two shapes only differ for a lagged pipe, whose
+// bare shape is its water.
+pub data Placed { feature: Feature, shape: Shape, bare: Shape }
 
 // Only a Wall can be solved or drawn, and only `Wall.new` makes one.
 pub type Wall { pub readonly description: Description, pub readonly hidden: List<Placed> }
@@ -30,11 +33,16 @@ pub type Wall { pub readonly description: Description, pub readonly hidden: List
   claim @hidden.size == @description.features.size
   claim every i, placed in @hidden { identical(placed.feature, @description.features[i]) }
   claim every placed in @hidden { is_shape_of(placed.shape, placed.feature, @description) }
+  claim every placed in @hidden { is_bare_shape_of(placed.bare, placed.feature, @description) }
   claim layout.has_no_clash(@description) and keeps_pipes_from_cables(@hidden)
 
 // The shape isn't empty, and is just where the instructor put the feature.
 pub spec fn is_shape_of(shape: Shape, feature: Feature, wall: Description) -> Bool {
   shape.blocks.size > 0 and every spot: Spot { shape.has(spot) == fills(feature, wall, spot) }
+}
+
+spec fn is_bare_shape_of(shape: Shape, feature: Feature, wall: Description) -> Bool {
+  shape.blocks.size > 0 and every spot: Spot { shape.has(spot) == fills_bare(feature, wall, spot) }
 }
 
 // No part of the wall is in both a pipe and a cable.
@@ -70,8 +78,7 @@ pub fn Wall.new(take described: Description) -> Wall {
   claim if fails and is_well_formed { fails Refusal.clash(_, _, _) }
 
   refuse_repeated_names(described.features)
-  hidden =
-    described.features.map(feature => Placed { feature, shape: shape_of(feature, described) })
+  hidden = described.features.map(feature => place(feature, described))
   refuse_clashes(hidden)
   Wall { description: described, hidden }
 }
@@ -120,13 +127,15 @@ fn refuse_clashes(hidden: [Placed]) {
   }
 }
 
-fn shape_of(feature: Feature, wall: Description) -> Shape {
+fn place(feature: Feature, wall: Description) -> Placed {
   claim succeeds == fits(feature, wall)
   claim never fails Refusal.clash(_, _, _)
-  claim if succeeds { is_shape_of(result, feature, wall) }
+  claim if succeeds { identical(result.feature, feature) }
+  claim if succeeds { is_shape_of(result.shape, feature, wall) }
+  claim if succeeds { is_bare_shape_of(result.bare, feature, wall) }
 
   site = Site { wall, name: feature.name() }
-  match feature {
+  bare = match feature {
     :stud(stud) =>
       site.patch(stud.layer, (stud.left_mm, stud.bottom_mm), stud.width_mm, stud.height_mm)
     :gap(gap) => {
@@ -140,6 +149,8 @@ fn shape_of(feature: Feature, wall: Description) -> Shape {
     :pipe(pipe) => site.run(pipe.route_mm, pipe.depth_mm, pipe.diameter_mm)
     :cable(cable) => site.run(cable.route_mm, cable.depth_mm, cable.diameter_mm)
   }
+
+  Placed { feature, shape: if feature is :pipe(pipe) { site.lagged(pipe) } else { bare }, bare }
 }
 
 // The wall that a feature has to fit in, and the name to give if it doesn't.
@@ -167,8 +178,21 @@ fn Site.patch(self, layer: Int, corner: Point, width: Length, height: Length?) -
   Shape { blocks: [Block { x, y, depth: @wall.layer_depths()[layer - 1] }] }
 }
 
+// With its lagging, a pipe can be wider than any Length.
+type Girth = Size where it > 0
+
+// A pipe with its lagging is a thicker bar on the same route.
+fn Site.lagged(self, pipe: Pipe) -> Shape {
+  (near_side, girth) = (pipe.depth_mm - pipe.lagging_mm, pipe.diameter_mm + 2 * pipe.lagging_mm)
+  if near_side < 0 or near_side + girth > @wall.thickness_mm() {
+    fail Refusal.lagging_sticks_out(@name)
+  }
+
+  @run(pipe.route_mm, near_side, girth)
+}
+
 // A bar with a square section, which follows a route. It has a block for each leg, in order.
-fn Site.run(self, route: Route, near_side: Position, diameter: Length) -> Shape {
+fn Site.run(self, route: Route, near_side: Position, diameter: Girth) -> Shape {
   claim if succeeds { result.blocks.size > 0 }
   claim if succeeds {
     every spot: Spot {
@@ -200,7 +224,7 @@ fn Site.span_within(self, start: Size, end: Size, limit: Int) -> Span {
 
 // Widens a stretch of center line to a diameter. A route may run right to the wall's edge, where
 // it's cut off.
-fn thickened(one_end: Position, other_end: Position, diameter: Length, edge: Length) -> Span {
+fn thickened(one_end: Position, other_end: Position, diameter: Girth, edge: Length) -> Span {
   claim every at: Int {
     result.has(at) == (0 <= at < edge and layout.is_in_reach(one_end, other_end, diameter, at))
   }

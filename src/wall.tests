@@ -1,4 +1,4 @@
-import ./description { Cable, Gap, Pipe, Stud }
+import ./description { Cable, Gap, Layer, Pipe, Stud }
 import ./samples { winter_wall }
 
 fn refusal(features: [Feature]) -> Text {
@@ -84,4 +84,56 @@ test "a gap has to be in a layer of insulation" {
   layer = each(Int.min_value(), 0, 4)
   expect refusal([:gap(Gap { ..gap, layer })])
     == "\"a\" is in layer {layer}, which the wall doesn't have"
+}
+
+// The blocks' left, right, bottom, top, near and far sides.
+fn sides(shape: Shape) -> List<List<Int>> {
+  shape.blocks.map(block => [block.x, block.y, block.depth].flat_map(span => [
+    span.start,
+    span.end,
+  ]))
+}
+
+test "lagging is as thick on every side and at the ends, and the pipe stays where it was" {
+  pipe = Pipe {
+    name: "P",
+    route_mm: [(50, 50), (50, 150), (120, 150)],
+    depth_mm: 20,
+    water_c: 60.0,
+  }
+
+  placed = Wall(winter_wall([:pipe(Pipe { ..pipe, lagging_mm: 13 })])).hidden[0]
+  expect sides(placed.shape) == [[30, 71, 30, 171, 7, 48], [30, 141, 130, 171, 7, 48]]
+  expect placed.bare == Wall(winter_wall([:pipe(pipe)])).hidden[0].shape
+}
+
+test "lagging is cut off at all four edges, even if it's the thickest that's allowed" {
+  var described = winter_wall([samples.pipe("P", 100, 100_000, lagging_mm: 100_000)])
+  described.layers = List.filled(3, Layer { material: :brick, thickness_mm: 100_000 })
+  expect sides(Wall(described).hidden[0].shape) == [[0, 200, 0, 200, 0, 200_015]]
+}
+
+// The wall is 85 mm thick, and the pipe 15 mm.
+test "lagging may reach either face, but not go beyond it" {
+  (depth, most) = each((0, 0), (13, 13), (35, 35), (57, 13), (70, 0))
+  expect refusal([samples.pipe("a", 100, depth, most)]) == "accepted"
+  expect refusal([samples.pipe("a", 100, depth, each(most + 1, 100_000))])
+    == `the lagging of pipe "a" sticks out of the wall`
+}
+
+test "lagging isn't blamed for a pipe that wouldn't fit bare" {
+  misfit = each(samples.pipe("a", 201, 20, 5), samples.pipe("a", 100, 71, 5))
+  expect refusal([misfit]) == `"a" sticks out of the wall`
+}
+
+// The lagging is from 17 to 58 mm deep, and the cable is 10 mm thick.
+test "a cable may touch a pipe's lagging, but not enter it by a millimeter" {
+  depth = each(0..70)
+  features = [samples.pipe("Pipe", 100, 30, lagging_mm: 13), samples.cable("Cable", 50, depth)]
+  expect refusal(each(features, features.reversed()))
+    == if depth <= 7 or depth >= 58 {
+      "accepted"
+    } else {
+      "pipe \"Pipe\" and cable \"Cable\" claim the same cell, at x 80, y 45, depth {max(depth, 17)} mm"
+    }
 }

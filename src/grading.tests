@@ -62,7 +62,10 @@ fn rectangles(sketch: Sketch) -> List<(Int, Int, Int, Int)> {
   match sketch.kind {
     :stud => [(x, x + 38, y, 200)]
     :gap => [(x, x + 60, y, y + 60)]
-    :pipe => [(x - 7, x + 8, y - 7, 200), (x - 7, x + 68, y - 7, y + 8)]
+    :pipe => [(x - 7, x + 8, y - 7, 200), (x - 7, x + 68, y - 7, y + 8)].map(bare => {
+      foam = sketch.lagging_mm()
+      (bare.0 - foam, bare.1 + foam, bare.2 - foam, bare.3 + foam)
+    })
     :cable => [(x - 5, x + 5, y - 5, 200), (x - 5, x + 65, y - 5, y + 5)]
   }
 }

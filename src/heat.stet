@@ -60,10 +60,10 @@ type Model {
 fn Model.new(described: Description, grid: Grid, present: [Placed]) -> Model {
   proved require wall.keeps_pipes_from_cables(present)
 
-  // The water is in just the pipes' cells and the current in just the cables', and no cell has
+  // The water is in just the bare pipes' cells and the current in just the cables', and no cell has
   // both.
   claim every cell: Int {
-    result.water_celsius.has(cell) == has_pipe(grid, present, cell)
+    result.water_celsius.has(cell) == has_water(grid, present, cell)
   }
 
   claim every cell: Int {
@@ -84,7 +84,7 @@ fn Model.new(described: Description, grid: Grid, present: [Placed]) -> Model {
   in_order = present.sorted_by(placed => precedence(placed.feature))
   for at, placed in in_order {
     invariant every cell: Int {
-      model.water_celsius.has(cell) == has_pipe(grid, in_order[..at], cell)
+      model.water_celsius.has(cell) == has_water(grid, in_order[..at], cell)
     }
 
     invariant every cell: Int {
@@ -95,7 +95,7 @@ fn Model.new(described: Description, grid: Grid, present: [Placed]) -> Model {
   }
 
   prove every cell: Int {
-    not (has_pipe(grid, present, cell) and has_cable(grid, present, cell))
+    not (has_water(grid, present, cell) and has_cable(grid, present, cell))
   }
 
   model
@@ -108,9 +108,9 @@ fn conductivity_of(layer: Layer) -> F64 {
   }
 }
 
-spec fn has_pipe(grid: Grid, present: [Placed], cell: Int) -> Bool {
+spec fn has_water(grid: Grid, present: [Placed], cell: Int) -> Bool {
   any placed in present {
-    placed.feature is :pipe(_) and grid.is_cell_of(cell, placed.shape)
+    placed.feature is :pipe(_) and grid.is_cell_of(cell, placed.bare)
   }
 }
 
@@ -121,7 +121,7 @@ spec fn has_cable(grid: Grid, present: [Placed], cell: Int) -> Bool {
 }
 
 // Where features overlap, the greater one fills the cell, in whatever order they were listed. So a
-// stud stands in a gap, and a pipe or a cable is drilled through both.
+// stud stands in a gap, and a pipe with its lagging, or a cable, is drilled through both.
 fn precedence(feature: Feature) -> (Int, F64) {
   match feature {
     :gap(_) => (0, 0.0)
@@ -136,7 +136,7 @@ fn Model.install(edit self, placed: Placed) {
   claim every cell: Int {
     @water_celsius.has(cell)
       == ((old @water_celsius).has(cell)
-        or (placed.feature is :pipe(_) and @grid.is_cell_of(cell, placed.shape)))
+        or (placed.feature is :pipe(_) and @grid.is_cell_of(cell, placed.bare)))
   }
 
   claim every cell: Int {
@@ -145,19 +145,24 @@ fn Model.install(edit self, placed: Placed) {
         or (placed.feature is :cable(_) and @grid.is_cell_of(cell, placed.shape)))
   }
 
-  cells = @grid.cells_in(placed.bare)
+  cells = @grid.cells_in(placed.shape)
   conductivity = match placed.feature {
     :gap(gap) =>
       materials.air_space_conductivity(meters(@described.layers[gap.layer - 1].thickness_mm))
     :stud(stud) => stud.material.conductivity
     :cable(_) => materials.cable_conductivity
-    :pipe(_) => materials.pipe_conductivity
+    :pipe(_) => materials.lagging_conductivity  // Its water then displaces some or all of this.
   }
 
-  for cell in cells { @conductivity[cell] = conductivity }
+  for cell in cells {
+    if not @water_celsius.has(cell) { @conductivity[cell] = conductivity }
+  }
 
   match placed.feature {
-    :pipe(pipe) => for cell in cells { @water_celsius[cell] = pipe.water_c }
+    :pipe(pipe) => for cell in @grid.cells_in(placed.bare) {
+      @conductivity[cell] = materials.pipe_conductivity
+      @water_celsius[cell] = pipe.water_c
+    }
     :cable(cable) => for cell in cells {
       @cable_watts.get_or_insert(cell, 0.0) += watts_in(@grid.block(cell), cable, placed.shape)
     }

@@ -112,6 +112,60 @@ test "hotter water displaces cooler, whichever is listed first" {
   for cell, celsius in both.cells { expect is_near(celsius, alone.cells[cell]) }
 }
 
+// The pipe is as wide as the wall, so its heat goes straight through 5 mm of foam to each side.
+test "lagging conducts as foam, in place of a layer, a stud or a gap" {
+  pipe = Pipe {
+    name: "Pipe",
+    route_mm: [(7, 0), (7, 200)],
+    depth_mm: 5,
+    water_c: 60.0,
+    lagging_mm: 5,
+  }
+
+  stud = Stud { name: "Stud", layer: 1, left_mm: 0, width_mm: 15, material: :steel }
+  gap = Gap { name: "Gap", layer: 1, left_mm: 0, width_mm: 15 }
+  features: List<Feature> =
+    each([:pipe(pipe)], [:pipe(pipe), :stud(stud)], [:gap(gap), :pipe(pipe)])
+  var described = Description { ..winter_wall(features), width_mm: 15 }
+  described.layers = [Layer { material: :fiberglass, thickness_mm: 25 }]
+  (inward, outward) = watts_given(described)
+  to_face = 0.0075 / 380.0 + 0.005 / 0.035  // From the middle of the copper.
+  expect is_near(inward, 0.015 * 0.2 * 40.0 / (to_face + 0.13))
+  expect is_near(outward, 0.015 * 0.2 * 65.0 / (to_face + 0.04))
+}
+
+test "in a tee, lagging leaves the other pipe's water alone, whichever is hotter or listed first" {
+  main = Pipe {
+    name: "Main",
+    route_mm: [(0, 100), (200, 100)],
+    depth_mm: 30,
+    water_c: 60.0,
+    lagging_mm: 13,
+  }
+
+  branch = Pipe {
+    name: "Branch",
+    route_mm: [(100, 100), (100, 200)],
+    depth_mm: 30,
+    water_c: each(50.0, 60.0, 70.0),
+    lagging_mm: each(0, 20),
+  }
+
+  pipes: List<Feature> = [:pipe(main), :pipe(branch)]
+  built = Wall(winter_wall(each(pipes, pipes.reversed())))
+  cut = Grid(built)
+  model = Model(built.description, cut, built.hidden)
+  for y in 93..200 {
+    cell = List
+        .filled_by(cut.cell_count(), at => at)
+        .first_where(at => cut.block(at).has(Spot { x: 100, y, depth: 30 }))
+      else panic("no cell")
+    expect model.conductivity[cell] == 380.0
+    expect model.water_celsius.get(cell)
+      == if y < 108 { max(60.0, branch.water_c) } else { branch.water_c }
+  }
+}
+
 // A plain model of one cell of a sketched wall, from NOTES.md. It shares no code with Model.
 type PlainCell { meters: List<F64>, conductivity: F64, water_c: F64? = none, watts: F64 = 0.0 }
 
@@ -125,13 +179,14 @@ fn plain_cells(built: Wall, cut: Grid) -> List<PlainCell> {
       for x in cut.columns {
         corner = Spot { x: x.start, y: y.start, depth: depth.start }
         here = built.hidden.filter(placed => placed.shape.has(corner)).map(placed => placed.feature)
+        water_c = here
+          .filter_map(feature => if feature is :pipe(pipe) { water_at(pipe, corner) } else { none })
+          .max_by(celsius => celsius)
         blocks.push(Block { x, y, depth })
         cells.push(PlainCell {
           meters: [x, y, depth].map(span => F64(span.end - span.start) / 1000.0),
-          conductivity: plain_conductivity(here, depth.start),
-          water_c: here
-            .filter_map(feature => if feature is :pipe(pipe) { pipe.water_c } else { none })
-            .max_by(celsius => celsius),
+          conductivity: if water_c is none { plain_conductivity(here, depth.start) } else { 380.0 },
+          water_c,
         })
       }
     }
@@ -159,13 +214,21 @@ fn plain_cells(built: Wall, cut: Grid) -> List<PlainCell> {
   cells
 }
 
+// A sketched pipe is 15 mm wide, however it's lagged. It comes down, and then goes 60 mm right.
+fn water_at(pipe: Pipe, spot: Spot) -> F64? {
+  (x, y) = pipe.route_mm[1]
+  is_on_route =
+    spot.x >= x - 7 and spot.y >= y - 7 and (spot.x < x + 8 or (spot.x < x + 68 and spot.y < y + 8))
+  if is_on_route and 0 <= spot.depth - pipe.depth_mm < 15 { pipe.water_c } else { none }
+}
+
 fn share(edit cells: [PlainCell], section: [Int], sideways: Int, watts: F64) {
   areas = section.map(at => cells[at].meters[sideways] * cells[at].meters[2])
   for i, at in section { cells[at].watts += watts * areas[i] / areas.sum() }
 }
 
 fn plain_conductivity(here: [Feature], depth_mm: Int) -> F64 {
-  if here.any(feature => feature is :pipe(_)) { return 380.0 }
+  if here.any(feature => feature is :pipe(_)) { return 0.035 }
   if here.any(feature => feature is :cable(_)) { return 0.19 }
   if here.any(feature => feature is :stud(Stud { material: :steel, .. })) { return 1.05 }
   if here.any(feature => feature is :stud(_)) { return 0.13 }

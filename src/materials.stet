@@ -26,8 +26,9 @@ pub table Framing | conductivity: F64 {
   steel           | 1.05
 }
 
-pub const pipe_conductivity = 380.0  // Copper.
-pub const cable_conductivity = 0.19  // The PVC around the wires.
+pub const pipe_conductivity = 380.0     // Copper.
+pub const lagging_conductivity = 0.035  // Foam.
+pub const cable_conductivity = 0.19     // The PVC around the wires.
 
 const copper_ohm_mm2_per_meter = 0.0172
 

@@ -41,9 +41,14 @@ pub fn cable(name: Str, y: Int, depth_mm: Int, amps: F64 = 16.0) -> Feature {
 }
 
 // A feature to generate. There are few places for it, so that features often meet.
-pub data Sketch { kind: Kind, x: Step, y: Step, depth: Step }
+pub data Sketch { kind: Kind, x: Step, y: Step, depth: Step, is_lagged: Bool }
 pub type Kind = pipe | cable | stud | gap
 pub type Step = Int where 0 <= it <= 4
+
+// A deeper pipe has room for thicker lagging.
+pub fn Sketch.lagging_mm(self) -> Int {
+  if @is_lagged { 5 * @depth } else { 0 }
+}
 
 pub fn sketched_wall(sketches: [Sketch]) -> Description {
   var features = List<Feature>()
@@ -51,7 +56,13 @@ pub fn sketched_wall(sketches: [Sketch]) -> Description {
     (name, x, y, depth_mm) = ("<part {i}>", 35 * sketch.x, 35 * sketch.y, 12 * sketch.depth)
     route_mm: List<Point> = [(x, 200), (x, y), (x + 60, y)]
     features.push(match sketch.kind {
-      :pipe => :pipe(Pipe { name, route_mm, depth_mm, water_c: 10.0 + 15.0 * F64(sketch.y) })
+      :pipe => :pipe(Pipe {
+        name,
+        route_mm,
+        depth_mm,
+        water_c: 10.0 + 15.0 * F64(sketch.y),
+        lagging_mm: sketch.lagging_mm(),
+      })
       :cable => :cable(Cable { name, route_mm, depth_mm, amps: 5.0 * F64(sketch.y) })
       :stud => :stud(Stud {
         name,

@@ -103,6 +103,16 @@ test "an effect is what deleting the feature from the description does to the su
     == peak_change(before.picture.celsius, surveyed(described).picture.celsius)
 }
 
+test "a lagged pipe's effect is what deleting it, lagging and all, does to the surface" {
+  var described = winter_wall([samples.pipe("Pipe", 100, 15, lagging_mm: 13)])
+  described = Description { ..described, cell_mm: 1, height_mm: 1 }
+  if edit described.features[0] is :pipe(pipe) { pipe.route_mm = [(100, 0), (100, 1)] }
+
+  without = face_seen(Description { ..described, features: [] })
+  expect surveyed(described).answers[0].effect.on_surface
+    == peak_change(face_seen(described), without)
+}
+
 test "a loaded cable shows, and a nearly idle one deep in the wall doesn't" {
   survey = seen_by(Camera {}, [samples.cable("Oven", 50, 12), samples.cable("Lamp", 150, 72, 1.0)])
   expect survey.verdicts() == [:noticeable, :lost_in_noise]

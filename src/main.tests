@@ -180,9 +180,12 @@ fn low_wall(width_mm: Int, features: [Str], settings: Str = "") -> Text {
     """
 }
 
-// Checks the table of answers and the lines below it.
 fn expect_answers(width_mm: Int, settings: Str, features: [Str], expected: Str) {
-  wall = low_wall(width_mm, features, settings)
+  expect_printed(low_wall(width_mm, features, settings), expected)
+}
+
+// Checks the table of answers and the lines below it.
+fn expect_printed(wall: Str, expected: Str) {
   scenarios.run(main, autostart: false, files: [("wall.json", wall)], () => {
     result = run_command("wall.json -o out")
     expect result.exit_code == 0 and result.stderr == ""
@@ -636,5 +639,156 @@ test "whatever fails, a graded page is never left with another wall's picture" w
     if result.exit_code == 0 {
       expect has_new_picture and (graded is none) == grade.is_empty()
     }
+  })
+}
+
+// A low wall of plastered brick.
+fn solid_wall(width_mm: Int, features: [Str]) -> Text {
+  """
+    \{"width_mm": {width_mm}, "height_mm": 300, "inside_c": 21, "outside_c": -5,
+    "layers": [
+      \{"material": "plaster", "thickness_mm": 15},
+      \{"material": "brick", "thickness_mm": 100}
+    ],
+    "features": [{features.join(", ")}]}
+    """
+}
+
+// `more` has any other fields, each after a comma.
+fn pipe(name: Str, route_mm: Str, more: Str = "", water_c: Int = 55, depth_mm: Int = 40) -> Text {
+  """
+    \{"kind": "pipe", "name": "{name}", "route_mm": {route_mm}, "depth_mm": {depth_mm}, "water_c": {water_c}{more}}
+    """
+}
+
+fn lagging(mm: Int) -> Text { ", \"lagging_mm\": {mm}" }
+
+test "a lagged pipe is fainter than a bare one, and its row says so" with scenarios {
+  features = [
+    pipe("Bare feed", "[[300, 0], [300, 300]]"),
+    pipe("Lagged feed", "[[900, 0], [900, 300]]", lagging(13)),
+  ]
+  expect_printed(solid_wall(1200, features), """
+    No.  Feature      What it is                             Surface °C  Blurred °C  Verdict
+      1  Bare feed    55 °C pipe, 40 mm deep                    +22.443     +21.625  noticeable
+      2  Lagged feed  55 °C pipe, 40 mm deep, 13 mm lagging      +4.691      +4.402  noticeable
+
+    2 of 2 hidden features could be noticed.
+    """)
+}
+
+test "a pipe with a lagging of 0 reads as a bare one" with scenarios {
+  expect_printed(solid_wall(600, [pipe("Feed", "[[300, 0], [300, 300]]", lagging(0))]), """
+    No.  Feature  What it is              Surface °C  Blurred °C  Verdict
+      1  Feed     55 °C pipe, 40 mm deep     +22.408     +21.602  noticeable
+
+    1 of 1 hidden feature could be noticed.
+    """)
+}
+
+test "a lagging of 0 changes nothing that's printed or saved" with scenarios {
+  with_hall(() => {
+    grade_hall()
+    command = "wall.json -o out --grade report.json"
+    bare = (run_command(command), pages())
+    write_file("wall.json", hall.replace(`"water_c": 60`, `"water_c": 60, "lagging_mm": 0`))
+    expect (run_command(command), pages()) == bare
+  })
+}
+
+test "lagging passes through a stud and a gap" with scenarios {
+  features = [
+    stud("Stud", 300),
+    missing_batt(300),
+    pipe("Feed", "[[0, 150], [600, 150]]", lagging(19)),
+  ]
+  expect_answers(600, "", features, """
+    No.  Feature       What it is                             Surface °C  Blurred °C  Verdict
+      1  Stud          wood stud in layer 2                       -1.005      -0.916  noticeable
+      2  Missing batt  no insulation in layer 2                   -4.577      -4.574  noticeable
+      3  Feed          55 °C pipe, 40 mm deep, 19 mm lagging      +5.223      +4.886  noticeable
+
+    3 of 3 hidden features could be noticed.
+    """)
+}
+
+test "a bare branch tees into a lagged main" with scenarios {
+  features = [
+    pipe("Branch", "[[300, 150], [300, 300]]", water_c: 50),
+    pipe("Main", "[[0, 150], [600, 150]]", lagging(13), water_c: 60),
+  ]
+  expect_printed(solid_wall(600, features), """
+    No.  Feature  What it is                             Surface °C  Blurred °C  Verdict
+      1  Branch   50 °C pipe, 40 mm deep                    +19.202     +18.465  noticeable
+      2  Main     60 °C pipe, 40 mm deep, 13 mm lagging      +4.903      +4.609  noticeable
+
+    2 of 2 hidden features could be noticed.
+    """)
+}
+
+fn corner_wall(lagging_mm: Int) -> Text {
+  solid_wall(600, [pipe("Corner feed", "[[0, 0], [0, 300]]", lagging(lagging_mm), depth_mm: 13)])
+}
+
+test "lagging is cut off at the wall's edges, and may reach its face" with scenarios {
+  expect_printed(corner_wall(13), """
+    No.  Feature      What it is                             Surface °C  Blurred °C  Verdict
+      1  Corner feed  55 °C pipe, 13 mm deep, 13 mm lagging     +16.077     +13.583  noticeable
+
+    1 of 1 hidden feature could be noticed.
+    """)
+}
+
+test "refuses lagging that goes beyond a face, is negative or meets a cable" with scenarios {
+  (wall, message) = each(
+    (corner_wall(14), `the lagging of pipe "Corner feed" sticks out of the wall`),
+    (
+      solid_wall(600, [pipe("Feed", "[[300, 0], [300, 300]]", lagging(-1))]),
+      `"features[0].lagging_mm": must be 0 to 100000`,
+    ),
+    (
+      solid_wall(600, [
+        pipe("Feed", "[[300, 0], [300, 300]]", lagging(13)),
+        cable("Oven", "[[0, 150], [600, 150]]", 16.0),
+      ]),
+      `pipe "Feed" and cable "Oven" claim the same cell, at x 280, y 145, depth 27 mm`,
+    ),
+  )
+
+  scenarios.run(main, autostart: false, files: [("wall.json", wall)], () => {
+    expect run_command("wall.json -o out") == refused(message)
+    expect pages() == [none, none, none]
+  })
+}
+
+test "a trainee's reach is measured to the outside of the lagging, at its end too" with scenarios {
+  feed = pipe("Feed", "[[300, 0], [300, 150]]", `, "diameter_mm": 16, "lagging_mm": 13`)
+  findings: List<(Str, Int, Int)> = [
+    ("pipe", 372, 100),
+    ("pipe", 371, 100),
+    ("pipe", 300, 221),
+    ("pipe", 300, 222),
+  ]
+  expect_grades(solid_wall(600, [feed]), findings, """
+    No.  Feature  What it is                             Surface °C  Blurred °C  Verdict
+      1  Feed     55 °C pipe, 40 mm deep, 13 mm lagging      +4.714      +4.535  noticeable
+
+    1 of 1 hidden feature could be noticed.
+
+    Grades: Trainee 7
+    Feature 1, Feed: found by finding 2
+    Finding 1, pipe at [372, 100]: false alarm
+    Finding 3, pipe at [300, 221]: spare
+    Finding 4, pipe at [300, 222]: false alarm
+    Found 1 of 1, with 2 false alarms.
+    """)
+}
+
+test "only the answers mention lagging, and not the trainee's page" with scenarios {
+  with_hall(() => {
+    write_file("wall.json", corner_wall(13))
+    expect run_command("wall.json -o out").exit_code == 0
+    expect read_file("out/answers.svg") is some(answers) and answers.contains("lagging")
+    expect read_file("out/picture.svg") is some(svg) and not svg.contains("lag")
   })
 }

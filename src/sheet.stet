@@ -42,7 +42,10 @@ fn what_it_is(feature: Feature) -> Text {
   match feature {
     :stud(stud) => "{stud.material.name} stud in layer {stud.layer}"
     :gap(gap) => "no insulation in layer {gap.layer}"
-    :pipe(pipe) => "{pipe.water_c} °C pipe, {pipe.depth_mm} mm deep"
+    :pipe(pipe) => {
+      bare = "{pipe.water_c} °C pipe, {pipe.depth_mm} mm deep"
+      if pipe.lagging_mm == 0 { bare } else { "{bare}, {pipe.lagging_mm} mm lagging" }
+    }
     :cable(cable) => "{cable.amps} A cable, {cable.depth_mm} mm deep"
   }
 }

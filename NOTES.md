@@ -55,6 +55,8 @@
 - Without `scale_c`, the scale spans at least 2 °C.
 - On the answer sheet's picture, a number that would cover another steps aside, and a short line
   joins it to its feature. Numbers only overlap if the picture has no room left.
+- On an answer sheet with a lagged pipe, "What it is" takes some of the names' width, so that it
+  usually fits on one line.
 - No heat crosses the wall's four edges. A picture from outside is mirrored left to right.
 - The rulers' labels are multiples of 1, 2 or 5 times a power of ten. A side of the picture that's
   too short for two labels has only 0.

@@ -12,13 +12,15 @@ const badge_clearance = 2.0 * badge_radius + 2.0  // Any closer, and one covers 
 const leader_step = 3.0 * badge_radius
 const row_padding = 6.0
 
-// Together these fill the page between its margins.
-table column_width(column: Column) -> F64 {
-  :number                    => 38.0
-  :feature                   => 370.0
-  :what                      => 274.0
-  :on_surface or :after_blur => 100.0
-  :verdict                   => 192.0
+// Together these fill the page between its margins. A lagged pipe takes more room to describe.
+table column_width(column: Column, has_lagging: Bool) -> F64 {
+  :number                    | _     => 38.0
+  :feature                   | false => 370.0
+  :feature                   | true  => 260.0
+  :what                      | false => 274.0
+  :what                      | true  => 384.0
+  :on_surface or :after_blur | _     => 100.0
+  :verdict                   | _     => 192.0
 }
 
 // A place on the page.
@@ -164,11 +166,12 @@ fn badge(index: Int, answer: Answer, at: Dot) -> Html {
 }
 
 fn add_table(edit page: Page, answers: [Answer]) {
-  add_row(edit page, "bold", column => column.heading)
+  has_lagging = answers.any(answer => answer.placed.feature is :pipe(pipe) and pipe.lagging_mm > 0)
+  add_row(edit page, "bold", has_lagging, column => column.heading)
   for index, answer in answers {
     place = Dot { x: picture.margin + badge_radius, y: page.bottom + badge_radius + 4.0 }
     page.parts.push(badge(index, answer, place))
-    add_row(edit page, "normal", column => if column == :number {
+    add_row(edit page, "normal", has_lagging, column => if column == :number {
       ""
     } else {
       sheet.cell(column, index, answer)
@@ -176,10 +179,10 @@ fn add_table(edit page: Page, answers: [Answer]) {
   }
 }
 
-fn add_row(edit page: Page, weight: Str, text_in: fn(Column) -> Text) {
+fn add_row(edit page: Page, weight: Str, has_lagging: Bool, text_in: fn(Column) -> Text) {
   var texts = List<Html>(), x = picture.margin, line_count = 1
   for column in Column.all {
-    width = column_width(column)
+    width = column_width(column, has_lagging)
     lines = picture.wrapped_text(
       text_in(column),
       x,

@@ -146,6 +146,19 @@ test "the table has each feature's own numbers, under the right headings" {
   expect svg.contains(">2 of 5 hidden features could be noticed.<")
 }
 
+test "a lagged pipe is described on one line, and only then does its column widen" {
+  (lagging_mm, what, what_x) =
+    each((0, "60 °C pipe, 40 mm deep", "436"), (13, "60 °C pipe, 40 mm deep, 13 mm lagging", "326"))
+
+  described =
+    samples.winter_wall([samples.stud("Post", 0), samples.pipe("Riser", 100, 40, lagging_mm)])
+  rows = between(draw(described, made_up_survey(described, Verdict.all)), "<g font-weight=", "</g>")
+  expect between(rows[2], "'>", "<").join("|") == "|Riser|{what}|+0.102|-0.202|lost in blur"
+  for row in rows {
+    expect between(row, "<text x='", "'") == ["28", "66", what_x, "710", "810", "910"]
+  }
+}
+
 test "both sheets mark the close verdicts and count them, after a score that ignores the marks" (
   verdicts: [Verdict; 4],
   marks: [Bool; 4],

@@ -246,8 +246,11 @@ pub proof fn cells_are_as_described(wall: Wall, grid: Grid, placed: Placed, cell
   require grid.is_cut_for(wall), any each in wall.hidden { identical(each, placed) }
   require grid.has_cell(cell), grid.block_of(cell).has(spot)
   claim grid.is_cell_of(cell, placed.shape) == layout.fills(placed.feature, wall.description, spot)
+  claim grid.is_cell_of(cell, placed.bare)
+    == layout.fills_bare(placed.feature, wall.description, spot)
 
   prove every block in placed.shape.blocks { grid.starts_in(cell, block) == block.has(spot) }
+  prove every block in placed.bare.blocks { grid.starts_in(cell, block) == block.has(spot) }
 }
 
 // So no feature can slip between the cells.

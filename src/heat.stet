@@ -74,6 +74,9 @@ fn Model.new(described: Description, grid: Grid, present: [Placed]) -> Model {
     not (result.water_celsius.has(cell) and result.cable_watts.has(cell))
   }
 
+  // Lagging never displaces water, and displaces all else, whatever the order of the features.
+  claim result.has_pipes_in_place(present)
+
   var model = Model { described, grid }
   depths = described.layer_depths()
   for slice in grid.slices {
@@ -90,6 +93,8 @@ fn Model.new(described: Description, grid: Grid, present: [Placed]) -> Model {
     invariant every cell: Int {
       model.cable_watts.has(cell) == has_cable(grid, in_order[..at], cell)
     }
+
+    invariant model.has_pipes_in_place(in_order[..at])
 
     model.install(placed)
   }
@@ -111,6 +116,21 @@ fn conductivity_of(layer: Layer) -> F64 {
 spec fn has_water(grid: Grid, present: [Placed], cell: Int) -> Bool {
   any placed in present {
     placed.feature is :pipe(_) and grid.is_cell_of(cell, placed.bare)
+  }
+}
+
+spec fn has_pipe(grid: Grid, present: [Placed], cell: Int) -> Bool {
+  any placed in present {
+    placed.feature is :pipe(_) and grid.is_cell_of(cell, placed.shape)
+  }
+}
+
+// A cell with water conducts as copper, and any other cell of a pipe as foam.
+spec fn Model.has_pipes_in_place(self, present: [Placed]) -> Bool {
+  every cell, conductivity in @conductivity {
+    if has_pipe(@grid, present, cell) {
+      conductivity == if @water_celsius.has(cell) { 380.0 } else { 0.035 }
+    }
   }
 }
 
@@ -145,6 +165,17 @@ fn Model.install(edit self, placed: Placed) {
         or (placed.feature is :cable(_) and @grid.is_cell_of(cell, placed.shape)))
   }
 
+  claim @conductivity.size == (old @conductivity).size
+  claim every cell, conductivity in @conductivity {
+    if placed.feature is :pipe(_) and @grid.is_cell_of(cell, placed.bare) {
+      conductivity == 380.0
+    } else if @water_celsius.has(cell) or not @grid.is_cell_of(cell, placed.shape) {
+      identical(conductivity, (old @conductivity)[cell])
+    } else if placed.feature is :pipe(_) {
+      conductivity == 0.035
+    }
+  }
+
   cells = @grid.cells_in(placed.shape)
   conductivity = match placed.feature {
     :gap(gap) =>
@@ -154,19 +185,46 @@ fn Model.install(edit self, placed: Placed) {
     :pipe(_) => materials.lagging_conductivity  // Its water then displaces some or all of this.
   }
 
-  for cell in cells {
-    if not @water_celsius.has(cell) { @conductivity[cell] = conductivity }
-  }
+  @fill_dry(cells, conductivity)
 
   match placed.feature {
-    :pipe(pipe) => for cell in @grid.cells_in(placed.bare) {
-      @conductivity[cell] = materials.pipe_conductivity
-      @water_celsius[cell] = pipe.water_c
-    }
+    :pipe(pipe) => @fill_with_water(@grid.cells_in(placed.bare), pipe.water_c)
     :cable(cable) => for cell in cells {
       @cable_watts.get_or_insert(cell, 0.0) += watts_in(@grid.block(cell), cable, placed.shape)
     }
     :gap(_) | :stud(_) => {}
+  }
+}
+
+// Nothing that's solid displaces water.
+fn Model.fill_dry(edit self, cells: [Int], conductivity: F64) {
+  claim @conductivity.size == (old @conductivity).size
+  claim every cell, now in @conductivity {
+    is_filled = cells.has(cell) and not @water_celsius.has(cell)
+    identical(now, if is_filled { conductivity } else { (old @conductivity)[cell] })
+  }
+
+  for cell in cells {
+    if not @water_celsius.has(cell) { @conductivity[cell] = conductivity }
+  }
+}
+
+fn Model.fill_with_water(edit self, cells: [Int], celsius: F64) {
+  claim every cell: Int {
+    @water_celsius.has(cell) == ((old @water_celsius).has(cell) or cells.has(cell))
+  }
+
+  claim @conductivity.size == (old @conductivity).size
+  claim every cell, now in @conductivity {
+    identical(
+      now,
+      if cells.has(cell) { materials.pipe_conductivity } else { (old @conductivity)[cell] },
+    )
+  }
+
+  for cell in cells {
+    @conductivity[cell] = materials.pipe_conductivity
+    @water_celsius[cell] = celsius
   }
 }
 

@@ -1,6 +1,6 @@
 // What a description means, one cubic millimeter at a time, as README.md tells it to an instructor.
 // Only claims use this. It shares no arithmetic with the code that they judge, so keep it that way.
-import ./description { Description, Feature, Length, Point }
+import ./description { Description, Feature, Length, Pipe, Point }
 import ./geometry { Spot }
 
 // A feature fills a spot if the instructor put it there. A pipe's lagging is part of the pipe.
@@ -108,4 +108,39 @@ pub spec fn fits(feature: Feature, wall: Description) -> Bool {
 pub spec fn route_fits(wall: Description, route: [Point], far_side: Int) -> Bool {
   far_side <= depth_behind(wall, wall.layers.size)
     and every point in route { point.0 <= wall.width_mm and point.1 <= wall.height_mm }
+}
+
+// Lagging is as thick on every side, with square corners: a pipe fills just the spots of the wall
+// that are within that distance of its water, along each axis.
+pub proof fn lagging_is_even(pipe: Pipe, wall: Description, spot: Spot) {
+  require fits(:pipe(pipe), wall), is_in_wall(wall, spot)
+  claim fills(:pipe(pipe), wall, spot) == any water: Spot { is_water_near(pipe, wall, water, spot) }
+
+  // If a leg's lagging has the spot, then that leg's nearest water is near enough.
+  (route, girth) = (pipe.route_mm, pipe.diameter_mm + 2 * pipe.lagging_mm)
+  prove every i in 1..route.size {
+    (start, end) = (route[i - 1], route[i])
+    if fills(:pipe(pipe), wall, spot)
+        and is_in_reach(start.0, end.0, girth, spot.x)
+        and is_in_reach(start.1, end.1, girth, spot.y) {
+      nearest = Spot {
+        x: nearest_in_reach(start.0, end.0, pipe.diameter_mm, spot.x),
+        y: nearest_in_reach(start.1, end.1, pipe.diameter_mm, spot.y),
+        depth: spot.depth.clamp(pipe.depth_mm, pipe.depth_mm + pipe.diameter_mm - 1),
+      }
+
+      is_water_near(pipe, wall, nearest, spot)
+    }
+  }
+}
+
+spec fn is_water_near(pipe: Pipe, wall: Description, water: Spot, spot: Spot) -> Bool {
+  fills_bare(:pipe(pipe), wall, water)
+    and (spot.x - water.x).abs() <= pipe.lagging_mm
+    and (spot.y - water.y).abs() <= pipe.lagging_mm
+    and (spot.depth - water.depth).abs() <= pipe.lagging_mm
+}
+
+spec fn nearest_in_reach(one_end: Int, other_end: Int, diameter: Int, at: Int) -> Int {
+  max(min(one_end, other_end) - diameter / 2, min(at, max(one_end, other_end) + (diameter - 1) / 2))
 }

@@ -25,7 +25,14 @@ pub fn Refusal.message(self) -> Text {
 
 // A feature, and the space that it takes up. The two shapes only differ for a lagged pipe, whose
 // bare shape is its water.
-pub data Placed { feature: Feature, shape: Shape, bare: Shape }
+pub type Placed {
+  pub readonly feature: Feature,
+  pub readonly shape: Shape,
+  pub readonly bare: Shape,
+}
+  claim every spot: Spot {
+    if @bare.has(spot) { @shape.has(spot) }
+  }
 
 // Only a Wall can be solved or drawn, and only `Wall.new` makes one.
 pub type Wall { pub readonly description: Description, pub readonly hidden: List<Placed> }

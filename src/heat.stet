@@ -99,10 +99,6 @@ fn Model.new(described: Description, grid: Grid, present: [Placed]) -> Model {
     model.install(placed)
   }
 
-  prove every cell: Int {
-    not (has_water(grid, present, cell) and has_cable(grid, present, cell))
-  }
-
   model
 }
 

@@ -67,7 +67,7 @@ from the inside face. Layers go from the inside out, and are numbered from 1.
 | layer | `material`, `thickness_mm` | `conductivity` in W/m·K (the material's) |
 | stud | `name`, `layer`, `left_mm` | `width_mm` (38), `bottom_mm` (0), `height_mm` (to the top), `material`: `wood` or `steel` (`wood`) |
 | gap | `name`, `layer`, `left_mm`, `width_mm` | `bottom_mm` (0), `height_mm` (to the top) |
-| pipe | `name`, `route_mm`, `depth_mm`, `water_c` | `diameter_mm` (15) |
+| pipe | `name`, `route_mm`, `depth_mm`, `water_c` | `diameter_mm` (15), `lagging_mm` (0) |
 | cable | `name`, `route_mm`, `depth_mm`, `amps` | `diameter_mm` (10), `wire_mm2` (2.5) |
 | camera | | `side`: `inside` or `outside` (`inside`), `noise_c` (0.05), `blur_mm` (10), `pixels` along the longer edge (320), `seed` (1), `scale_c` |
 
@@ -80,6 +80,29 @@ from the inside face. Layers go from the inside out, and are numbered from 1.
 - The colors reach from the coldest pixel to the hottest. To bring out a faint mark beside a strong
   one, narrow them as on a real camera, with `"scale_c": [18.5, 20.5]`. A feature that this
   cuts off altogether is lost in colors.
+
+### Lagging
+
+```json
+{"kind": "pipe", "name": "Hot feed", "route_mm": [[800, 0], [800, 600]], "depth_mm": 40, "water_c": 55, "lagging_mm": 13}
+```
+
+`lagging_mm`, from 0 to 100000, wraps a pipe in foam that conducts 0.035 W/m·K. It's that thick on
+every side and at the ends, with square corners. `depth_mm` and `diameter_mm` are still the bare pipe's.
+
+- It takes the place of any layer, stud or gap that it passes through, but never of a pipe's water, so
+  a tee still works.
+- It's cut off at the wall's four edges. It may reach the inside or outside face, but a wall where it
+  goes beyond either is refused, with the pipe named.
+- It's part of its pipe. So it has no row or number, it's taken out with the pipe, and a trainee's
+  reach is measured to its outside. A cable may touch it, but one that enters it is refused, with
+  both named.
+- The answers say "55 °C pipe, 40 mm deep, 13 mm lagging". The trainee's page says nothing about it.
+
+To show trainees the difference, put the pipe in masonry. In plastered brick, this one warms the
+surface by 22 °C when it's bare, and by under 5 °C when it's lagged. Fiberglass already insulates about
+as well as foam, so lagging does little there. And where lagging cuts through a stud, the stud shows
+less, which by itself can make a faint pipe noticeable.
 
 ## Grading a trainee
 
@@ -102,7 +125,7 @@ The grades are printed after the answers. For the sample report, they end like t
 
 - A finding **fits** a feature of its kind that's no further away than the wall's `reach_mm`, from 0
   to 100000. That's measured in a straight line to the nearest point of the feature at its full
-  width, ignoring depth. A pipe and a cable look alike, so either word fits both.
+  width, with any lagging, ignoring depth. A pipe and a cable look alike, so either word fits both.
 - A feature is **counted** only if it's noticeable and not close.
 - Findings are paired with counted features that they fit, one to one, so that as many as possible
   are **found**. The rest are **missed**. Where there's a choice, the nearest pairs are settled first,
@@ -148,6 +171,10 @@ Proved, for every description and report that has been read. Reading the JSON is
 - **Places.** Each feature takes up just the space that was described, which is never empty. The
   cells fill the wall, each is wholly inside a feature or wholly outside it, and a feature gets just
   the cells inside it. src/layout.stet says what a description means.
+- **Lagging.** A lagged pipe takes up just the part of the wall that's within `lagging_mm` of its
+  water along each axis, and counts at that size in every rule here. No cell is partly water. Whatever
+  the order of the features, the model has water in just the bare pipes' cells, which conduct as
+  copper, and every other cell of a pipe conducts as foam.
 - **The limit on cells.** No grid is made that has more cells than `--max-cells`. That one within the
   limit is never refused, and the count in the refusal, are only tested.
 - **Clashes.** A wall is accepted exactly when its names differ, its features fit, and no pipe meets
@@ -184,8 +211,9 @@ Only tested:
 
 - The solver, against elimination. The heat flow, against sums of resistances, a textbook pipe, and
   the balance of energy in the whole wall and in each cell.
-- Which feature fills a cell where several overlap, and that each material's conductivity is in the
-  real one's usual range.
+- Which feature fills a cell where several overlap, apart from lagging and water, and which water's
+  temperature it has. That each material's conductivity is in the real one's usual range.
+- That a `lagging_mm` of 0 changes nothing that's printed or saved, and how lagging is worded.
 - That a cavity passes heat as ISO 6946 lists, and that a cable's heat comes out where it runs.
 - Both of an answer's numbers, against deleting the feature from the description, with 1 mm cells.
   With larger ones that also changes the grid, and so the numbers.

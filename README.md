@@ -101,8 +101,8 @@ every side and at the ends, with square corners. `depth_mm` and `diameter_mm` ar
 
 To show trainees the difference, put the pipe in masonry. In plastered brick, this one warms the
 surface by 22 °C when it's bare, and by under 5 °C when it's lagged. Fiberglass already insulates about
-as well as foam, so lagging does little there. And where lagging cuts through a stud, the stud shows
-less, which by itself can make a faint pipe noticeable.
+as well as foam, so the difference is much smaller there. And where lagging cuts through a stud, the
+stud shows less, which by itself can make a faint pipe noticeable.
 
 ## Grading a trainee
 

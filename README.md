@@ -166,62 +166,63 @@ be slow: the worst that was tried took a second for 300 of each, and 100 seconds
 
 ## What's proved, and what's tested
 
-Proved, for every description and report that has been read. Reading the JSON is only tested.
+The proofs hold for every wall and report, once they've been read. Reading them, the heat flow, the
+blur, and all wording and drawing are only tested. So it's proved that a verdict follows from the
+temperatures on the grid, and not that a real wall would give the same.
+
+Proved:
 
 - **Places.** Each feature takes up just the space that was described, which is never empty. The
-  cells fill the wall, each is wholly inside a feature or wholly outside it, and a feature gets just
-  the cells inside it. src/layout.stet says what a description means.
-- **Lagging.** A lagged pipe takes up just the part of the wall that's within `lagging_mm` of its
-  water along each axis, and counts at that size in every rule here. No cell is partly water. Whatever
-  the order of the features, the model has water in just the bare pipes' cells, which conduct as
-  copper, and every other cell of a pipe conducts as foam.
+  cells fill the wall, and each is wholly inside a feature or wholly outside it. src/layout.stet says
+  what a description means.
+- **Lagging.** It's `lagging_mm` thick on every side of the water, as far as the wall's edges, and
+  is part of its pipe in every rule here. Whatever the order of the features, there's water in just
+  the bare pipes' cells. Those conduct as copper, and a pipe's other cells as foam.
 - **The limit on cells.** No grid is made that has more cells than `--max-cells`. That one within the
-  limit is never refused, and the count in the refusal, are only tested.
-- **Clashes.** A wall is accepted exactly when its names differ, its features fit, and no pipe meets
-  a cable. If a clash is all that's wrong, that's the reason given. A clash that's reported is real,
-  and carries the names of that pipe and that cable. No cell of the model has both a pipe's water
-  and a cable's current. The wording of a refusal, the reasons given for other faults, and which
-  materials are insulation are only tested, as is which names count as the same.
-- **Verdicts.** An answer's surface number is the largest difference on the camera's face, rounded,
-  between the solved wall and the same wall, on the same grid, without that one feature. Its blurred
-  number is the largest of those differences after the lens. A feature is noticeable exactly when
-  both exceed the noise and no `scale_c` hides it, by the rule above. It's lost in colors exactly when
-  both do and the scale hides it. That the solver gives the true temperatures of that face, and the
-  lens the true blur, is only tested, as is turning `scale_c` into the ends that the picture uses.
-- **Close verdicts.** An answer is close exactly when its blurred number is near the noise, by the
-  rule above. Writing the mark and counting the marks are only tested.
-- **The list of answers** has exactly one entry for each feature described, in order. Printing and
-  drawing that list are only tested.
+  limit is never refused is only tested.
+- **Clashes.** A wall passes its checks exactly when its names differ, its features fit, and no pipe
+  meets a cable. If a clash is all that's wrong, that's the reason given. A clash that's reported is
+  real, and names that pipe and that cable. No cell has both water and current. The reasons given for
+  other faults, which names count as the same, and which materials are insulation are only tested.
+- **The list of answers** has exactly one entry for each feature described, in order.
+- **Verdicts.** An answer's Surface number is the largest change on the camera's side, rounded, when
+  just that feature is taken out of the same grid. Its Blurred number is the largest after the blur.
+  A feature is noticeable exactly when both exceed the noise and no `scale_c` hides it, and lost in
+  colors exactly when both do and the scale hides it.
+- **Close verdicts.** A verdict is close exactly when its Blurred number is from three quarters to
+  five quarters of a noise above 0. That doesn't make the others certain: smaller cells can change
+  one that isn't marked.
 - **Grades.** Each feature and each finding gets one grade. Just the counted features are found or
-  missed, a feature is found only by a finding that fits it as it was described, and no finding
-  finds two. No other pairing finds more. A finding is a false alarm exactly when it fits no feature.
-  A report with a place off the picture is never graded. Which pairs are chosen where there's a
-  choice is only tested, as are adding up the score and printing and drawing the grades.
-- **The files.** The pages and the printed answers are made from one survey of the wall that was
-  read, the same grades are printed and drawn, and a run only succeeds if it has saved and printed
-  them. No file changes until every page is drawn, and none is replaced or removed unless the system
-  has said that it's neither the wall nor the report. The old grades and answers are removed first,
-  then the picture is saved, then its answers, and then any grades. That this holds up against
-  crashes, failing disks and overlapping runs is only tested.
+  missed. A feature is found only by a finding that fits it, no finding finds two, and no other
+  pairing finds more. A finding is a false alarm exactly when it fits no feature. A report with a
+  place off the picture is never graded. Adding up the score is only tested.
+- **The files.** The pages and the printed answers all use one set of results, and the same grades
+  are printed and drawn. A run only succeeds if it has saved and printed them. No file changes until
+  every page is drawn, and a file is only replaced or removed after a check that it's neither the
+  wall nor the report. The old grades and answers are removed, then the picture is saved, then its
+  answers, and then any grades. The files' folder and names, the exit codes, and that this order holds
+  up against crashes, failing disks and overlapping runs are only tested.
 
-The proofs don't say that a run finishes. A wall that's accepted can still have too many cells, or
-a heat flow that doesn't settle.
+The proofs don't say that a run finishes. A wall that passes its checks can still have too many cells,
+or a heat flow that doesn't settle.
 
 Only tested:
 
 - The solver, against elimination. The heat flow, against sums of resistances, a textbook pipe, and
   the balance of energy in the whole wall and in each cell.
-- Which feature fills a cell where several overlap, apart from lagging and water, and which water's
-  temperature it has. That each material's conductivity is in the real one's usual range.
+- That the cells of a layer, stud, gap or cable conduct as it does, and which one fills a cell where
+  they overlap. The water's temperature, and how much heat a cable makes. That each material's
+  conductivity is in the real one's usual range.
 - That a `lagging_mm` of 0 changes nothing that's printed or saved, and how lagging is worded.
 - That a cavity passes heat as ISO 6946 lists, and that a cable's heat comes out where it runs.
 - Both of an answer's numbers, against deleting the feature from the description, with 1 mm cells.
   With larger ones that also changes the grid, and so the numbers.
 - That the trainee's page would look different without a feature that's noticeable on its scale,
   that `scale_c` changes neither of an answer's numbers, and that the seed changes no verdict or mark.
-- The blur and the noise, that all of the pages show the same picture, and that runs repeat.
-- The choice of pairs, against trying every pairing. That the seed changes no grade, and that
-  `--grade` changes nothing in picture.svg or answers.svg.
+- The blur and the noise, turning `scale_c` into the picture's scale, that all of the pages show the
+  same picture, and that runs repeat. No proof says that the picture shows the wall that was judged.
+- Which pairs are chosen where there's a choice, against trying every pairing. That the seed changes
+  no grade, and that `--grade` changes nothing in picture.svg or answers.svg.
 - The rulers: that their labels are round, true and apart, and that they cover no pixel.
 - The graded page: each finding's place, number and symbol, and that its tag covers no number.
 - The drawings: the colors and their scale, each feature's tracing, number and row, that numbers

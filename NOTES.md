@@ -1,10 +1,7 @@
 # Notes
 
 ## Open questions about the spec
-- **May lagging pass through a cable?** The lagging ticket says that it takes the place of whatever it
-  passes through, except water. But it also makes the lagging part of its pipe, and SPEC.md refuses a
-  pipe and a cable in one cell (rule 1). That rule is kept: such a wall is refused, with both named,
-  and a cable may only touch the lagging. To allow it, say what becomes of the cable's heat there.
+None.
 
 ## Rules that must always hold
 1. A pipe and a cable never share a cell. Such a wall is refused, and I'm told the names of both.

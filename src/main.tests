@@ -792,3 +792,36 @@ test "only the answers mention lagging, and not the trainee's page" with scenari
     expect read_file("out/picture.svg") is some(svg) and not svg.contains("lag")
   })
 }
+
+// A wall that's 60 mm high, which is quick to solve. Each layer is a material and a thickness.
+fn strip(width_mm: Int, layers: [(Str, Int)], features: [Str], settings: Str = "") -> Text {
+  items = layers.map(((material, mm)) => "\{\"material\": \"{material}\", \"thickness_mm\": {mm}}")
+  """
+    \{"width_mm": {width_mm}, "height_mm": 60, "inside_c": 21, "outside_c": -5,
+    "layers": [{items.join(", ")}], "features": [{features.join(", ")}], "camera": \{{settings}}}
+    """
+}
+
+test "a steel stud in concrete is a cold stripe" with scenarios {
+  steel = `{"kind": "stud", "name": "Steel", "layer": 2, "left_mm": 400, "material": "steel"}`
+  expect_printed(strip(1200, [("plaster", 13), ("concrete", 150)], [steel]), """
+    No.  Feature  What it is             Surface °C  Blurred °C  Verdict
+      1  Steel    steel stud in layer 2      -0.603      -0.568  noticeable
+
+    1 of 1 hidden feature could be noticed.
+    """)
+}
+
+test "a steel stud in a deep, empty bay is a cold stripe" with scenarios {
+  features = [
+    `{"kind": "stud", "name": "Steel", "layer": 2, "left_mm": 281, "material": "steel"}`,
+    `{"kind": "gap", "name": "Empty bay", "layer": 2, "left_mm": 150, "width_mm": 300}`,
+  ]
+  expect_printed(strip(600, [("drywall", 13), ("fiberglass", 300), ("plywood", 12)], features), """
+    No.  Feature    What it is                Surface °C  Blurred °C  Verdict
+      1  Steel      steel stud in layer 2         -0.393      -0.374  noticeable
+      2  Empty bay  no insulation in layer 2      -5.915      -5.893  noticeable
+
+    2 of 2 hidden features could be noticed.
+    """)
+}

@@ -1,5 +1,5 @@
 import math { pi }
-import ./description { Gap, Layer, Pipe, Point, Stud }
+import ./description { Conductivity, Gap, Layer, Pipe, Point, Stud }
 import ./geometry { Spot }
 import ./samples { Sketch, winter_wall }
 import ./wall { Wall }
@@ -227,10 +227,15 @@ fn share(edit cells: [PlainCell], section: [Int], sideways: Int, watts: F64) {
   for i, at in section { cells[at].watts += watts * areas[i] / areas.sum() }
 }
 
+fn is_steel(feature: Feature) -> Bool { feature is :stud(Stud { material: :steel, .. }) }
+
 fn plain_conductivity(here: [Feature], depth_mm: Int) -> F64 {
   if here.any(feature => feature is :pipe(_)) { return 0.035 }
   if here.any(feature => feature is :cable(_)) { return 0.19 }
-  if here.any(feature => feature is :stud(Stud { material: :steel, .. })) { return 1.05 }
+  if here.any(feature => is_steel(feature)) {
+    return 1.05 + plain_conductivity(here.filter(feature => feature is :gap(_)), depth_mm)
+  }
+
   if here.any(feature => feature is :stud(_)) { return 0.13 }
   if here.any(feature => feature is :gap(_)) { return 0.06 * (1.25 + 4.2) }
   if depth_mm < 12 { 0.25 } else if depth_mm < 72 { 0.04 } else { 0.13 }
@@ -267,6 +272,59 @@ test "every cell of a crowded wall is as hot as its water, or loses what it gain
     }
 
     expect gained.abs() < 1.0e-8
+  }
+}
+
+// A sketched wall whose middle layer is of anything, with two steel studs that overlap.
+type SteelWall {
+  sketches: FewSketches,
+  material: materials.Material,
+  thickness_mm: CavityDepth,
+  conductivity: Conductivity?,
+}
+
+fn SteelWall.built(self) -> Wall {
+  kept = @sketches.filter(sketch => sketch.kind != :gap or @material.is_insulation)
+  var described = Description { ..samples.sketched_wall(samples.buildable(kept)), cell_mm: 200 }
+  described.layers[1] = Layer {
+    material: @material,
+    thickness_mm: @thickness_mm,
+    conductivity: @conductivity,
+  }
+
+  post = Stud { name: "Post", layer: 2, left_mm: 60, height_mm: 190, material: :steel }
+  rail = Stud { ..post, name: "Rail", left_mm: 0, width_mm: 200, bottom_mm: 60, height_mm: 38 }
+  described.features.extend([:stud(post), :stud(rail)])
+  Wall(described)
+}
+
+test "a steel stud never makes any part of a wall conduct less" (drawn: SteelWall) {
+  built = drawn.built()
+  cut = Grid(built)
+  whole = Model(built.description, cut, built.hidden).conductivity
+  for i, placed in built.hidden {
+    if not is_steel(placed.feature) { continue }
+
+    without = Model(built.description, cut, built.hidden[..i] + built.hidden[i + 1..]).conductivity
+    for cell, conductivity in whole { expect conductivity >= without[cell] }
+  }
+}
+
+test "steel conducts 1.05 more than its place would with no studs, however many overlap" (
+  drawn: SteelWall,
+) {
+  built = drawn.built()
+  cut = Grid(built)
+  no_studs = built.hidden.filter(placed => placed.feature is not :stud(_))
+  without = Model(built.description, cut, no_studs).conductivity
+  for cell, conductivity in Model(built.description, cut, built.hidden).conductivity {
+    Block { x, y, depth } = cut.block(cell)
+    corner = Spot { x: x.start, y: y.start, depth: depth.start }
+    here = built.hidden.filter(placed => placed.shape.has(corner)).map(placed => placed.feature)
+    if not here.any(feature => is_steel(feature)) { continue }
+
+    is_drilled = here.any(feature => feature is :pipe(_) | :cable(_))
+    expect conductivity == without[cell] + if is_drilled { 0.0 } else { 1.05 }
   }
 }
 

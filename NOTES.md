@@ -24,6 +24,7 @@ None.
     picture.svg or answers.svg.
 12. Lagging never displaces water, whatever the order of the features.
 13. A `lagging_mm` of 0 is the same as none, byte for byte, in all that's printed and saved.
+14. A steel stud never makes any part of a wall conduct less than it would without it.
 
 ## Other rules that a user would notice
 - The grid is cut along every face of every feature, and of a pipe within its lagging. So a pipe and

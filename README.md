@@ -74,6 +74,8 @@ from the inside face. Layers go from the inside out, and are numbered from 1.
 - The materials are `drywall`, `plaster`, `wood`, `plywood`, `stucco`, `tile`, `brick`, `concrete`,
   `stone` and `air`. A gap needs one of the insulations: `fiberglass`, `mineral_wool`, `cellulose`,
   `polystyrene` or `polyurethane`.
+- A steel stud is a thin channel. It conducts 1.05 W/m·K more than whatever it stands in: a gap where
+  there's one, and otherwise its layer. It displaces wood, and overlapping steel counts once.
 - A route is the center line, as `[x, y]` points joined by horizontal or vertical runs. `depth_mm` is
   to the near side. A pipe and a cable that claim the same cell are refused, with both named.
 - The noise and the blur are standard deviations.
@@ -213,6 +215,7 @@ Only tested:
 - That the cells of a layer, stud, gap or cable conduct as it does, and which one fills a cell where
   they overlap. The water's temperature, and how much heat a cable makes. That each material's
   conductivity is in the real one's usual range.
+- That a steel stud adds 1.05 W/m·K to what it stands in, and never makes a cell conduct less.
 - That a `lagging_mm` of 0 changes nothing that's printed or saved, and how lagging is worded.
 - That a cavity passes heat as ISO 6946 lists, and that a cable's heat comes out where it runs.
 - Both of an answer's numbers, against deleting the feature from the description, with 1 mm cells.

@@ -53,6 +53,7 @@ type Model {
   described: read Description,
   grid: read Grid,
   conductivity: List<F64> = [],
+  steel_cells: Set<Int> = Set(),
   cable_watts: Map<Int, F64> = Map(),
   water_celsius: Map<Int, F64> = Map(),
 }
@@ -136,12 +137,13 @@ spec fn has_cable(grid: Grid, present: [Placed], cell: Int) -> Bool {
   }
 }
 
-// Where features overlap, the greater one fills the cell, in whatever order they were listed. So a
-// stud stands in a gap, and a pipe with its lagging, or a cable, is drilled through both.
+// Features go in from the least to the greatest, in whatever order they were listed. So a stud
+// stands in a gap, and a pipe with its lagging, or a cable, is drilled through both. Steel comes
+// before wood, so that it adds to the gap or the layer, and wood only fills what it leaves.
 fn precedence(feature: Feature) -> (Int, F64) {
   match feature {
     :gap(_) => (0, 0.0)
-    :stud(stud) => (1, stud.material.conductivity)
+    :stud(stud) => (1, if stud.material == :steel { 0.0 } else { 1.0 })
     :cable(_) => (2, 0.0)
     :pipe(pipe) => (3, pipe.water_c)
   }
@@ -173,22 +175,40 @@ fn Model.install(edit self, placed: Placed) {
   }
 
   cells = @grid.cells_in(placed.shape)
-  conductivity = match placed.feature {
-    :gap(gap) =>
-      materials.air_space_conductivity(meters(@described.layers[gap.layer - 1].thickness_mm))
-    :stud(stud) => stud.material.conductivity
-    :cable(_) => materials.cable_conductivity
-    :pipe(_) => materials.lagging_conductivity  // Its water then displaces some or all of this.
+  match placed.feature {
+    :gap(gap) => {
+      depth = meters(@described.layers[gap.layer - 1].thickness_mm)
+      @fill_dry(cells, materials.air_space_conductivity(depth))
+    }
+    :stud(stud) => match stud.material {
+      :steel => @add_steel(cells)
+      :wood =>
+        @fill_dry(cells.filter(cell => not @steel_cells.has(cell)), stud.material.conductivity)
+    }
+    :cable(cable) => {
+      @fill_dry(cells, materials.cable_conductivity)
+      for cell in cells {
+        @cable_watts.get_or_insert(cell, 0.0) += watts_in(@grid.block(cell), cable, placed.shape)
+      }
+    }
+    :pipe(pipe) => {
+      @fill_dry(cells, materials.lagging_conductivity)
+      @fill_with_water(@grid.cells_in(placed.bare), pipe.water_c)
+    }
+  }
+}
+
+// Steel passes heat alongside what's already in a cell. Where two studs overlap, it counts once.
+fn Model.add_steel(edit self, cells: [Int]) {
+  claim @conductivity.size == (old @conductivity).size
+  claim every cell, now in @conductivity {
+    if @water_celsius.has(cell) or not cells.has(cell) { identical(now, (old @conductivity)[cell]) }
   }
 
-  @fill_dry(cells, conductivity)
-
-  match placed.feature {
-    :pipe(pipe) => @fill_with_water(@grid.cells_in(placed.bare), pipe.water_c)
-    :cable(cable) => for cell in cells {
-      @cable_watts.get_or_insert(cell, 0.0) += watts_in(@grid.block(cell), cable, placed.shape)
+  for cell in cells {
+    if not @water_celsius.has(cell) and @steel_cells.add(cell) {
+      @conductivity[cell] += materials.Framing.steel.conductivity
     }
-    :gap(_) | :stud(_) => {}
   }
 }
 

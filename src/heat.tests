@@ -101,7 +101,7 @@ test "a gap is as deep as its own layer" {
 test "steel displaces wood, whichever is listed first" {
   wood = Stud { name: "Wood", layer: 2, left_mm: 0, width_mm: 200 }
   studs: List<Feature> = [:stud(wood), :stud(Stud { ..wood, name: "Steel", material: :steel })]
-  expect_layered(winter_wall(each(studs, studs.reversed())), 0.06 / 1.05)
+  expect_layered(winter_wall(each(studs, studs.reversed())), 0.06 / (0.04 + 1.05))
 }
 
 test "hotter water displaces cooler, whichever is listed first" {

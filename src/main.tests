@@ -416,7 +416,7 @@ test "from outside, a place is read from the picture's own left" with scenarios 
   ]
   expect_grades(wall, findings, """
     No.  Feature       What it is                Surface °C  Blurred °C  Verdict
-      1  Steel stud    steel stud in layer 2         +0.550      +0.543  noticeable
+      1  Steel stud    steel stud in layer 2         +0.558      +0.552  noticeable
       2  Missing batt  no insulation in layer 2      +1.328      +1.327  noticeable
 
     2 of 2 hidden features could be noticed.

@@ -19,8 +19,8 @@ pub table Material | conductivity: F64 | is_insulation: Bool {
   polyurethane     | 0.025             | true
 }
 
-// A steel stud is a thin channel. It's treated as a solid bar that passes as much heat as a
-// 0.8 mm web does in a stud that's 38 mm wide.
+// A steel stud is a thin channel, so its number is added to that of whatever it stands in. It's
+// what a 0.8 mm web passes, spread over a stud that's 38 mm wide.
 pub table Framing | conductivity: F64 {
   wood            | 0.13
   steel           | 1.05

@@ -84,10 +84,41 @@ def expect(holds, what, colors):
         failures.append(f"{what}, in {len(colors)} colors, such as {sorted(colors)[-3:]}")
 
 
-# An even wall is in the middle of its scale, which is this red or the next shade.
-for pixels, width in [(1280, PAGE_WIDTH), (320, 360)]:
+def scale_colors():
+    """The colors along the page's own scale bar."""
+    with open("lesson/picture.svg") as file:
+        stops = [bytes.fromhex(stop) for stop in re.findall("stop-color='#(.*?)'", file.read())]
+    return [
+        [low + (high - low) * step / 10 for low, high in zip(start, end)]
+        for start, end in zip(stops, stops[1:])
+        for step in range(11)
+    ]
+
+
+def is_on(scale, color):
+    """Allows for rounding, and for a blend of two shades that are nearly alike."""
+    return any(math.dist(color, shade) < 3 for shade in scale)
+
+
+VIEWS = [(page, width) for page in ["picture", "answers", "graded"] for width in [200, 360, 777, PAGE_WIDTH]]
+VIEWS.append(("picture", 2 * PAGE_WIDTH))
+
+for pixels in [320, 1280, 4096]:
+    # An even wall is in the middle of its scale, which is this red or the next shade.
     run({"pixels": pixels, "noise_c": 0})
-    [colors] = shown([("picture", width)])
-    expect(colors <= {(218, 58, 66), (220, 60, 64)}, f"{pixels} pixels are striped at width {width}", colors)
+    for view, colors in zip(VIEWS, shown(VIEWS)):
+        expect(colors in [{(218, 58, 66)}, {(220, 60, 64)}], f"{pixels} pixels aren't even on {view}", colors)
+
+for pixels in [12, 320, 1280]:
+    run({"pixels": pixels})
+    scale = scale_colors()
+    for view, colors in zip(VIEWS, shown(VIEWS)):
+        strays = {color for color in colors if not is_on(scale, color)}
+        expect(len(colors) > 1 and not strays, f"{pixels} pixels are off the scale on {view}", strays)
+
+# Four pixels that are far apart on the scale would show many more colors if they were smoothed.
+run({"pixels": 4, "noise_c": 5})
+for view, colors in zip(VIEWS, shown(VIEWS)):
+    expect(len(colors) == 4, f"4 pixels aren't sharp on {view}", colors)
 
 sys.exit("\n".join(failures) or None)

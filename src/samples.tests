@@ -1,4 +1,5 @@
 // Small walls and features that several modules' tests share.
+import colors { Color }
 import ./camera { Frame }
 import ./description { Cable, Degrees, Description, Feature, Gap, Layer, Pipe, Point, Stud }
 import ./picture { Area }
@@ -125,4 +126,28 @@ pub fn photo_area(svg: Str) -> Area {
   photo = between(svg, "<svg x=", ">")[0]
   [left, top, width, height, ..] = between("x={photo}", `="`, `"`) else panic("no photo")
   Area { left: number(left), top: number(top), width: number(width), height: number(height) }
+}
+
+// Reads the colors of a PNG file that has a palette, and no compression or filters.
+pub fn png_rows(file: [u8]) -> List<List<Color>> {
+  var chunks = Map<Text, List<u8>>(), at = 8
+  while file.be32(at) is some(size) {
+    chunks[file[at + 4..at + 8].utf8_lossy()] = file[at + 8..at + 8 + size]
+    at += Int(size) + 12
+  }
+
+  [header, channels, stream] =
+    ["IHDR", "PLTE", "IDAT"].map(kind => chunks.get(kind) else panic("no {kind}"))
+      else panic("no chunks")
+  var rows = List<u8>(), start = 2
+  loop {
+    size = Int(stream.le16(start + 1) else panic("no last block"))
+    rows.extend(stream[start + 5..start + 5 + size])
+    if stream[start] == 1 { break }
+    start += 5 + size
+  }
+
+  palette = channels.chunks(3).map(rgb => colors.rgb(rgb[0], rgb[1], rgb[2]))
+  width = Int(header.be32(0) else panic("no width"))
+  rows.chunks(width + 1).map(row => row[1..].map(pixel => palette[pixel]))
 }

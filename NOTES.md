@@ -25,6 +25,7 @@ None.
 12. Lagging never displaces water, whatever the order of the features.
 13. A `lagging_mm` of 0 is the same as none, byte for byte, in all that's printed and saved.
 14. A steel stud never makes any part of a wall conduct less than it would without it.
+15. After a run that succeeds, opening picture.svg shows the practice picture, in its scale's colors.
 
 ## Other rules that a user would notice
 - The grid is cut along every face of every feature, and of a pipe within its lagging. So a pipe and
@@ -51,6 +52,8 @@ None.
 - A change's sign is that of the spot where it's largest, so a cold stud can be listed as warming
   the wall where it carries a hot pipe's heat.
 - Without `scale_c`, the scale spans at least 2 °C.
+- On all three pages, at any size, the picture shows only its pixels' colors, and enlarged pixels stay
+  sharp. A screen with fewer pixels than the picture skips some of them.
 - On the answer sheet's picture, a number that would cover another steps aside, and a short line
   joins it to its feature. Numbers only overlap if the picture has no room left.
 - On an answer sheet with a lagged pipe, "What it is" takes some of the names' width, so that it

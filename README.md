@@ -230,5 +230,7 @@ Only tested:
 - The graded page: each finding's place, number and symbol, and that its tag covers no number.
 - The drawings: the colors and their scale, each feature's tracing, number and row, that numbers
   don't cover each other, that ASCII text fits, and that the trainee's page names no feature or layer.
+- That a browser shows the picture sharp and in its scale's colors, at several sizes. Only Chromium is
+  tried, by test/browser.py, which is skipped where there's none.
 
 Checked at run time: the range of each number in a description, and that the heat flow has settled.

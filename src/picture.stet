@@ -1,10 +1,12 @@
 // Draws the practice picture as SVG. The answer sheet is drawn on top of the same page.
+import codec
 import markup
 import unicode
 import unicode/wrapping
 import ./camera { Frame }
 import ./description { Description }
 import ./palette { Scale }
+import ./png
 import ./rulers
 import ./sheet
 
@@ -99,24 +101,18 @@ pub fn Page.svg(self) -> Text {
   svg.xml()
 }
 
-// Draws one path for each shade, with a short stroke for each pixel of that shade.
+// The pixels are one image. As shapes of their own, the small ones would be blended with the page.
 fn pixels(frame: Frame, scale: Scale, area: Area) -> Html {
-  var strokes: List<Text> = List.filled(palette.shade_count, ""), paths = List<Html>()
-  for at, celsius in frame.celsius {
-    strokes[scale.shade(celsius)].add("M{at % frame.width} {at / frame.width}h1")
-  }
+  shades = frame.celsius.map(celsius => u8(scale.shade(celsius)))
+  colors = List.filled_by(palette.shade_count, shade => palette.color(shade))
+  file = png.encode(frame.width, shades, colors)
+  image = Url.picture("data:image/png;base64,{codec.base64(file)}") else panic("a PNG is a picture")
 
-  for shade, path in strokes {
-    if not path.is_empty() {
-      paths.push("<path stroke='{palette.color(shade)}' d='{path}'/>\n")
-    }
-  }
-
+  // A viewer that doesn't know `pixelated` falls back on the older word for sharp pixels.
   """
-    <svg x="{area.left}" y="{area.top}" width="{area.width}" height="{area.height}"
-      viewBox="0 -0.5 {frame.width} {frame.height}" preserveAspectRatio="none"
-      shape-rendering="crispEdges">
-    {paths}</svg>
+    <svg x="{area.left}" y="{area.top}" width="{area.width}" height="{area.height}">
+    <image width="100%" height="100%" preserveAspectRatio="none" image-rendering="optimizeSpeed"
+      style="image-rendering: pixelated" href="{image}"/></svg>
 
     """
 }

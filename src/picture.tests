@@ -4,11 +4,14 @@ import ./samples { Sketch, between }
 
 const frame = Frame { width: 2, height: 2, celsius: [10.0, 30.0, 10.0, 10.0] }
 
+fn shades_in(svg: Str) -> List<List<Int>> {
+  colors = List.filled_by(256, shade => palette.color(shade))
+  samples.photo_rows(svg).map(row => row.map(color => colors.find(color) else panic("no shade")))
+}
+
 test "each pixel is drawn once, in its temperature's color" {
   svg = practice(samples.winter_wall([]), frame)
-  expect svg.contains("<path stroke='{palette.color(0)}' d='M0 0h1M0 1h1M1 1h1'/>")
-  expect svg.contains("<path stroke='{palette.color(255)}' d='M1 0h1'/>")
-  expect svg.count("h1") == 4
+  expect shades_in(svg) == [[0, 255], [0, 0]]
   expect svg.contains(">10 °C<") and svg.contains(">30 °C<")
 }
 
@@ -20,8 +23,8 @@ test "a picture that isn't square keeps its rows, and fits on the page" {
 
   wide = Frame { width: 3, height: 2, celsius: [10.0, 10.0, 30.0, 30.0, 10.0, 10.0] }
   svg = practice(Description { ..samples.winter_wall([]), width_mm, height_mm }, wide)
-  expect svg.contains("<path stroke='{palette.color(255)}' d='M2 0h1M0 1h1'/>")
-  expect svg.contains(`viewBox="0 -0.5 3 2"`) and svg.contains(size)
+  expect shades_in(svg) == [[0, 0, 255], [255, 0, 0]]
+  expect svg.contains(size)
 }
 
 test "a pixel's color can be read off the scale bar" {
@@ -59,9 +62,7 @@ test "an instructor's own scale is used, and what's beyond it gets an end's colo
   var described = samples.winter_wall([])
   described.camera.scale_c = (9.9, 10.3)
   svg = practice(described, Frame { ..frame, celsius: [10.101, 30.0, 0.0, 0.0] })
-  expect svg.contains("<path stroke='{palette.color(128)}' d='M0 0h1'/>")
-  expect svg.contains("<path stroke='{palette.color(255)}' d='M1 0h1'/>")
-  expect svg.contains("<path stroke='{palette.color(0)}' d='M0 1h1M1 1h1'/>")
+  expect shades_in(svg) == [[128, 255], [0, 0]]
   expect svg.contains(">10.05 °C<") and not svg.contains(">30 °C<")
 }
 

@@ -1,4 +1,5 @@
 // Small walls and features that several modules' tests share.
+import codec
 import colors { Color }
 import ./camera { Frame }
 import ./description { Cable, Degrees, Description, Feature, Gap, Layer, Pipe, Point, Stud }
@@ -136,9 +137,9 @@ pub fn png_rows(file: [u8]) -> List<List<Color>> {
     at += Int(size) + 12
   }
 
-  [header, channels, stream] =
-    ["IHDR", "PLTE", "IDAT"].map(kind => chunks.get(kind) else panic("no {kind}"))
-      else panic("no chunks")
+  [header, channels, stream] = ["IHDR", "PLTE", "IDAT"].map(
+    kind => chunks.get(kind) else panic("no {kind}")
+  ) else panic("no chunks")
   var rows = List<u8>(), start = 2
   loop {
     size = Int(stream.le16(start + 1) else panic("no last block"))
@@ -150,4 +151,10 @@ pub fn png_rows(file: [u8]) -> List<List<Color>> {
   palette = channels.chunks(3).map(rgb => colors.rgb(rgb[0], rgb[1], rgb[2]))
   width = Int(header.be32(0) else panic("no width"))
   rows.chunks(width + 1).map(row => row[1..].map(pixel => palette[pixel]))
+}
+
+// Reads the colors of the photo's pixels from the page itself.
+pub fn photo_rows(svg: Str) -> List<List<Color>> {
+  [encoded] = between(svg, "data:image/png;base64,", `"`) else panic("a page has one photo")
+  png_rows(codec.from_base64(encoded) else panic("not base64"))
 }

@@ -13,7 +13,7 @@ if not CHROMIUM:
 def run(camera):
     """Saves the three pages of a bare wall in the folder `lesson`."""
     layers = [{"material": "drywall", "thickness_mm": 13}, {"material": "fiberglass", "thickness_mm": 90}]
-    wall = {"width_mm": 1200, "height_mm": 300, "inside_c": 21, "outside_c": -5, "layers": layers, "camera": camera}
+    wall = {"width_mm": 1200, "height_mm": 100, "inside_c": 21, "outside_c": -5, "layers": layers, "camera": camera}
     for name, contents in [("wall.json", wall), ("report.json", {"trainee": "Kim", "findings": []})]:
         with open(name, "w") as file:
             json.dump(contents, file)
@@ -21,11 +21,11 @@ def run(camera):
     subprocess.run(command, check=True, stdout=subprocess.DEVNULL)
 
 
-def read_png(name):
-    """Returns a screenshot's rows, with three bytes for each pixel."""
+def read_png(name, height):
+    """Returns a screenshot's first rows, with three bytes for each pixel."""
     with open(name, "rb") as file:
         png = file.read()
-    width, height, depth, kind = struct.unpack(">IIBB", png[16:26])
+    width, _, depth, kind = struct.unpack(">IIBB", png[16:26])
     assert (depth, kind) == (8, 2), "expected a screenshot in 8-bit RGB"
     at, packed = 8, b""
     while at < len(png):
@@ -56,8 +56,9 @@ def shown(views):
         with open(f"lesson/{page}.svg") as file:
             photo = re.search(r'<svg x="(.*?)" y="(.*?)" width="(.*?)" height="(.*?)"', file.read())
         x, y, w, h = (float(number) * width / PAGE_WIDTH for number in photo.groups())
+        cropped, y = divmod(y, 1)  # A smaller screenshot is quicker to read.
         html += f"<div style='height: {math.ceil(y + h)}px; overflow: hidden'>"
-        html += f"<img src='lesson/{page}.svg' width='{width}'></div>"
+        html += f"<img src='lesson/{page}.svg' width='{width}' style='margin-top: -{cropped}px'></div>"
         # A screen pixel on the picture's border is partly the page's.
         boxes.append((int(x) + 1, int(x + w) - 1, top + int(y) + 1, top + int(y + h) - 1))
         top += math.ceil(y + h)
@@ -69,7 +70,7 @@ def shown(views):
     window = f"--window-size={max(width for _, width in views)},{top + 200}"
     command = [CHROMIUM, *flags, window, "--screenshot=screen.png", "views.html"]
     subprocess.run(command, check=True, capture_output=True, timeout=300)
-    rows = read_png("screen.png")
+    rows = read_png("screen.png", top)
     return [
         {tuple(row[3 * x:3 * x + 3]) for row in rows[upper:lower] for x in range(left, right)}
         for left, right, upper, lower in boxes

@@ -171,6 +171,30 @@ fn ScaleSketch.ends(self) -> ScaleEnds {
   (Tenths.units(@low_tenths), Tenths.units(@low_tenths + (1 << @doublings)))
 }
 
+type AirCelsius = Int where -30 <= it <= 40
+
+// The middle of a scale lies between two shades, and that's just where an even wall is.
+test "with no noise, an even wall is all one color, whatever its temperatures and scale" (
+  inside_c: AirCelsius,
+  outside_c: AirCelsius,
+  side: Side,
+) {
+  var described = Description {
+    ..winter_wall([]),
+    inside_c: F64(inside_c),
+    outside_c: F64(outside_c),
+  }
+
+  described.camera = Camera { ..described.camera, side, noise_c: 0 }
+  if each(false, true) {
+    described.outside_c = described.inside_c
+    described.camera.scale_c = (Tenths.units(10 * inside_c - 1), Tenths.units(10 * inside_c + 1))
+  }
+
+  rows = samples.photo_rows(picture.practice(described, surveyed(described).picture))
+  expect rows.all(row => row.all(color => color == rows[0][0]))
+}
+
 // The blurred pictures with a feature and without it, on one grid and with no noise.
 fn pictures_of(feature: Int, described: Description) -> (Frame, Frame) {
   built = Wall(described)

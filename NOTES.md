@@ -54,6 +54,7 @@ None.
 - Without `scale_c`, the scale spans at least 2 °C.
 - On all three pages, at any size, the picture shows only its pixels' colors, and enlarged pixels stay
   sharp. A screen with fewer pixels than the picture skips some of them.
+- A picture whose pixels are all within 0.0001 °C of the first is drawn in one shade.
 - On the answer sheet's picture, a number that would cover another steps aside, and a short line
   joins it to its feature. Numbers only overlap if the picture has no room left.
 - On an answer sheet with a lagged pipe, "What it is" takes some of the names' width, so that it

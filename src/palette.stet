@@ -65,6 +65,16 @@ pub fn Scale.shade(self, celsius: F64) -> Shade {
   (@fraction(celsius) * F64(shade_count)).to_int_clamped(0, shade_count - 1)
 }
 
+// A smaller difference is only the solver's last digits, and is less than any scale's shade.
+const even_within = 0.0001
+
+// An even wall gets one shade throughout, even if it lies just between two.
+pub fn Scale.shades(self, frame: Frame) -> List<u8> {
+  first = frame.celsius[0]
+  is_even = frame.celsius.all(celsius => (celsius - first).abs() < even_within)
+  frame.celsius.map(celsius => u8(@shade(if is_even { first } else { celsius })))
+}
+
 // Returns up to 11 round temperatures to label.
 pub fn Scale.ticks(self) -> List<F64> {
   tenth = (@high - @low) / 10.0

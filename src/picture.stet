@@ -103,7 +103,7 @@ pub fn Page.svg(self) -> Text {
 
 // The pixels are one image. As shapes of their own, the small ones would be blended with the page.
 fn pixels(frame: Frame, scale: Scale, area: Area) -> Html {
-  shades = frame.celsius.map(celsius => u8(scale.shade(celsius)))
+  shades = scale.shades(frame)
   colors = List.filled_by(palette.shade_count, shade => palette.color(shade))
   file = png.encode(frame.width, shades, colors)
   image = Url.picture("data:image/png;base64,{codec.base64(file)}") else panic("a PNG is a picture")

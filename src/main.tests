@@ -825,3 +825,54 @@ test "a steel stud in a deep, empty bay is a cold stripe" with scenarios {
     2 of 2 hidden features could be noticed.
     """)
 }
+
+test "a faint lagged pipe, which smaller cells lose in noise, isn't counted" with scenarios {
+  feed = pipe("Feed", "[[600, 0], [600, 60]]", lagging(25), water_c: 30, depth_mm: 60)
+  wall = strip(1200, [("plaster", 13), ("brick", 215)], [feed], `"side": "outside"`)
+  expect_grades(wall, [], """
+    No.  Feature  What it is                             Surface °C  Blurred °C  Verdict
+      1  Feed     30 °C pipe, 60 mm deep, 25 mm lagging      -0.072      -0.070  noticeable (close)
+
+    1 of 1 hidden feature could be noticed.
+    1 verdict is close, and could change with smaller cells.
+
+    Grades: Trainee 7
+    Feature 1, Feed: not counted
+    Found 0 of 0, with 0 false alarms.
+    """)
+}
+
+test "a narrow gap, which smaller cells lose in blur, isn't counted" with scenarios {
+  joint = `{"kind": "gap", "name": "Joint", "layer": 1, "left_mm": 600, "width_mm": 1}`
+  wall = strip(1200, [("polystyrene", 50), ("concrete", 200)], [joint])
+    .replace(`21, "outside_c": -5`, `20, "outside_c": 18`)
+  expect_grades(wall, [], """
+    No.  Feature  What it is                Surface °C  Blurred °C  Verdict
+      1  Joint    no insulation in layer 1      -0.217      -0.071  noticeable (close)
+
+    1 of 1 hidden feature could be noticed.
+    1 verdict is close, and could change with smaller cells.
+
+    Grades: Trainee 7
+    Feature 1, Joint: not counted
+    Found 0 of 0, with 0 false alarms.
+    """)
+}
+
+test "three times the noise is close for a gap under a cell wide, and a whole cell isn't narrow"
+    with scenarios {
+  features = [
+    `{"kind": "gap", "name": "Slit", "layer": 2, "left_mm": 100, "width_mm": 14}`,
+    `{"kind": "gap", "name": "Slot", "layer": 2, "left_mm": 480, "width_mm": 15, "height_mm": 30}`,
+  ]
+  wall =
+    strip(600, [("drywall", 13), ("fiberglass", 90), ("brick", 100)], features, `"noise_c": 0.621`)
+  expect_printed(wall, """
+    No.  Feature  What it is                Surface °C  Blurred °C  Verdict
+      1  Slit     no insulation in layer 2      -2.415      -1.863  noticeable (close)
+      2  Slot     no insulation in layer 2      -2.132      -1.555  noticeable
+
+    2 of 2 hidden features could be noticed.
+    1 verdict is close, and could change with smaller cells.
+    """)
+}

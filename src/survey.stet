@@ -2,9 +2,10 @@
 // without each one.
 import parallel
 import ./camera { Frame, Lens }
-import ./description { Camera, Degrees, Noise, ScaleEnds }
+import ./description { Camera, Degrees, Description, Feature, Noise, ScaleEnds }
 import ./grid { Grid }
 import ./heat { Temperatures }
+import ./layout
 import ./palette { Scale }
 import ./wall { Placed, Wall }
 
@@ -70,7 +71,17 @@ pub fn Survey.new(wall: Wall, grid: Grid) -> Survey {
   // Just the verdicts whose blurred number is near the noise are close, whichever they are.
   claim if succeeds {
     every answer in result.answers {
-      answer.is_close == is_near(answer.effect.after_blur, wall.description.camera.noise_c)
+      answer.is_close == is_near(answer.effect.after_blur, answer.placed.feature, wall.description)
+    }
+  }
+
+  // Nobody is marked down over a number that the cells could have put on the wrong side of the
+  // noise.
+  claim if succeeds {
+    every answer in result.answers {
+      if is_rough(answer.placed.feature, wall.description) and not answer.is_close {
+        survives_rough_cells(answer.effect.after_blur, wall.description.camera.noise_c)
+      }
     }
   }
 
@@ -134,14 +145,38 @@ fn judge(effect: Effect, settings: Camera) -> Verdict {
   }
 }
 
-// Its size is from three quarters to five quarters of the noise, if there is any.
-spec fn is_near(change: Degrees, noise: Degrees) -> Bool {
-  noise != 0 and 3 * noise.units <= 4 * max(change.units, -change.units) <= 5 * noise.units
+// The cells only give a rough number for a lagged pipe, or a gap that's under a cell wide or high.
+spec fn is_rough(feature: Feature, wall: Description) -> Bool {
+  match feature {
+    :pipe(pipe) => pipe.lagging_mm != 0
+    :gap(gap) => gap.width_mm < wall.cell_mm
+      or layout.top_of(wall, gap.bottom_mm, gap.height_mm) < gap.bottom_mm + wall.cell_mm
+    :stud(_) | :cable(_) => false
+  }
+}
+
+// Its size is from three quarters to five quarters of the noise, if there is any. For a rough
+// number, it's from half the noise to three times the noise.
+spec fn is_near(change: Degrees, feature: Feature, wall: Description) -> Bool {
+  (size, noise) = (max(change.units, -change.units), wall.camera.noise_c.units)
+  noise != 0
+    and if is_rough(feature, wall) {
+      noise <= 2 * size and size <= 3 * noise
+    } else {
+      3 * noise <= 4 * size <= 5 * noise
+    }
+}
+
+// Whether it beats the noise stays the same if it's three times too strong, or only half as strong
+// as it should be.
+spec fn survives_rough_cells(change: Degrees, noise: Degrees) -> Bool {
+  size = max(change.units, -change.units)
+  every truth: Int {
+    if size <= 3 * truth and truth <= 2 * size { (truth > noise.units) == (size > noise.units) }
+  }
 }
 
 fn is_close(effect: Effect, noise: Noise) -> Bool {
-  claim result == is_near(effect.after_blur, noise)
-
   // No verdict that hangs on a tie, or on the last digit of a noise that's not tiny, looks certain.
   claim if noise > 0 and effect.after_blur.abs() == noise { result }
   claim if noise >= 0.004 and effect.after_blur.abs() == noise + 0.001 { result }

@@ -49,6 +49,8 @@ None.
 - A feature that's lost in blur isn't noticeable, though it beats the noise on the wall.
 - A verdict that's marked as close is tallied and traced on the answer sheet as it would be without
   the mark, and nothing is solved again for it. In a trainee's grades it's never counted.
+- A gap with no `height_mm` is as high as the wall above its `bottom_mm`, so that too can make it narrow
+  enough for the wider band of close verdicts.
 - A change's sign is that of the spot where it's largest, so a cold stud can be listed as warming
   the wall where it carries a hot pipe's heat.
 - Without `scale_c`, the scale spans at least 2 °C.

@@ -32,9 +32,10 @@ more than one shade, which is 1/256 of the scale's span. A tie is lost. The shee
 don't depend on the scale.
 
 Any verdict ends in **(close)** if the size of its Blurred number is from three quarters to five
-quarters of the noise, both included. With a noise of 0, none does. Smaller cells could change such a
-verdict, so it's left out of a trainee's grades. The answer sheet tallies it as usual, and a line
-below the tally says how many there are.
+quarters of the noise, both included. For a lagged pipe, or a gap that's less than `cell_mm` wide or
+high, it's from half the noise to three times the noise. With a noise of 0, none does. Smaller cells
+could change such a verdict, so it's left out of a trainee's grades. The answer sheet tallies it as
+usual, and a line below the tally says how many there are.
 
 It exits with 1 if the wall or the report is refused, 2 for a wrong command line or a file that can't
 be read, and 3 if the output can't be written.
@@ -154,11 +155,17 @@ still be hard to see by eye. Without `scale_c` the colors aren't judged at all, 
 hot feature stretches them.
 
 The cells' size can change a close verdict, either way. In the kitchen example, the default cells
-give studs, gaps and the loaded cable within 4% of what 5 mm cells give. But a narrow gap or a cable
-can be off by a tenth, and a pipe or any very faint effect by a quarter. With 50 mm cells it can be
-half or more, so with coarse cells a verdict that isn't marked as close can change too. So can one
-that `scale_c` only just hides or shows, since the mark goes by the Blurred number alone. To settle
-a verdict, lower `cell_mm`.
+give studs, gaps and the loaded cable within 4% of what 5 mm cells give. But with default cells:
+
+- A narrow gap can be nearly three times too strong.
+- A cable in foam can be 40% too strong.
+- A lagged pipe can be twice too strong, or of the other sign.
+- A stud can be off by a tenth, and a bare pipe or any very faint effect by a quarter.
+
+So a verdict that isn't marked as close can change too, such as a faint cable's in foam, or a lagged
+pipe's whose sign is wrong. With 50 mm cells any number can be off by half or more. A verdict that
+`scale_c` only just hides or shows can also change, since the mark doesn't look at the scale. To
+settle a verdict, lower `cell_mm`.
 
 On four cores the kitchen takes a second, or with 5 mm cells (7 million of them) a minute and 2.6 GB.
 A grid of over 10 million cells is refused unless you raise `--max-cells`. Each core solves a wall of
@@ -192,8 +199,10 @@ Proved:
   A feature is noticeable exactly when both exceed the noise and no `scale_c` hides it, and lost in
   colors exactly when both do and the scale hides it.
 - **Close verdicts.** A verdict is close exactly when its Blurred number is from three quarters to
-  five quarters of a noise above 0. That doesn't make the others certain: smaller cells can change
-  one that isn't marked.
+  five quarters of a noise above 0, or for a lagged pipe or a narrow gap, from half to three times it.
+  So if one of those two isn't marked, its Blurred number would be on the same side of the noise at a
+  third of its size, or at twice. That doesn't make it certain: smaller cells can change any verdict
+  that isn't marked.
 - **Grades.** Each feature and each finding gets one grade. Just the counted features are found or
   missed. A feature is found only by a finding that fits it, no finding finds two, and no other
   pairing finds more. A finding is a false alarm exactly when it fits no feature. A report with a

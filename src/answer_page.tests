@@ -196,6 +196,7 @@ test "the sheet gives the layers, a stud's material, and the meaning of the line
   key = between(svg, "font-size='13.0'>", "<").join(" ")
   expect key.contains("A feature is lost in colors if")
   expect key.contains("A verdict is marked (close) if")
+  expect key.contains("from half the noise to three times the noise")
 }
 
 test "no answer is written over another, or off the page, even with long names" {

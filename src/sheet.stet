@@ -17,7 +17,8 @@ pub const key = "The two temperatures are the most that a feature warms (+) or c
   + "A feature is lost in colors if they do, but the picture's scale hides it: what's left of its "
   + "change between the scale's ends is no more than the noise, or no more than one shade. "
   + "A verdict is marked (close) if the size of its blurred number is from three quarters to "
-  + "five quarters of the noise. Smaller cells could change it."
+  + "five quarters of the noise. For a lagged pipe, or a gap that's less than a cell wide or high, "
+  + "it's from half the noise to three times the noise. Smaller cells could change such a verdict."
 
 pub fn cell(column: Column, index: Int, answer: Answer) -> Text {
   match column {

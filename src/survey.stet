@@ -2,7 +2,7 @@
 // without each one.
 import parallel
 import ./camera { Frame, Lens }
-import ./description { Camera, Degrees, Description, Feature, Noise, ScaleEnds }
+import ./description { Camera, Degrees, Description, Feature, ScaleEnds }
 import ./grid { Grid }
 import ./heat { Temperatures }
 import ./layout
@@ -95,7 +95,7 @@ pub fn Survey.new(wall: Wall, grid: Grid) -> Survey {
       placed: wall.hidden[i],
       effect,
       verdict: judge(effect, settings),
-      is_close: is_close(effect, settings.noise_c),
+      is_close: is_close(effect, wall.hidden[i].feature, wall.description),
     }
   })
 
@@ -176,12 +176,32 @@ spec fn survives_rough_cells(change: Degrees, noise: Degrees) -> Bool {
   }
 }
 
-fn is_close(effect: Effect, noise: Noise) -> Bool {
-  // No verdict that hangs on a tie, or on the last digit of a noise that's not tiny, looks certain.
-  claim if noise > 0 and effect.after_blur.abs() == noise { result }
-  claim if noise >= 0.004 and effect.after_blur.abs() == noise + 0.001 { result }
+fn is_close(effect: Effect, feature: Feature, described: Description) -> Bool {
+  spec noise_c = described.camera.noise_c
+  claim result == is_near(effect.after_blur, feature, described)
 
-  noise > 0 and (effect.after_blur.abs() - noise).abs() <= noise.div(4, :down)
+  // No verdict that hangs on a tie, or on the last digit of a noise that's not tiny, looks certain.
+  claim if noise_c > 0 and effect.after_blur.abs() == noise_c { result }
+  claim if noise_c >= 0.004 and effect.after_blur.abs() == noise_c + 0.001 { result }
+
+  (size, noise) = (effect.after_blur.abs(), described.camera.noise_c)
+  noise > 0
+    and if needs_small_cells(feature, described) {
+      noise.div(2, :up) <= size <= noise * 3
+    } else {
+      (size - noise).abs() <= noise.div(4, :down)
+    }
+}
+
+fn needs_small_cells(feature: Feature, described: Description) -> Bool {
+  match feature {
+    :pipe(pipe) => pipe.lagging_mm > 0
+    :gap(gap) => {
+      height_mm = gap.height_mm else (described.height_mm - gap.bottom_mm)
+      min(gap.width_mm, height_mm) < described.cell_mm
+    }
+    :stud(_) | :cable(_) => false
+  }
 }
 
 // The effect is the peak difference between the whole wall and the one that lacks just this

@@ -876,3 +876,41 @@ test "three times the noise is close for a gap under a cell wide, and a whole ce
     1 verdict is close, and could change with smaller cells.
     """)
 }
+
+test "refuses two studs or two gaps that the picture would show as one" with scenarios {
+  (features, names) = each(
+    ([stud("King", 400), stud("Jack", 438)], `studs "King" and "Jack"`),
+    (
+      [
+        `{"kind": "gap", "name": "Lower batt", "layer": 2, "left_mm": 100, "width_mm": 300, "height_mm": 200}`,
+        `{"kind": "gap", "name": "Upper batt", "layer": 2, "left_mm": 100, "width_mm": 300, "bottom_mm": 150}`,
+      ],
+      `gaps "Lower batt" and "Upper batt"`,
+    ),
+  )
+
+  wall = low_wall(600, features)
+  scenarios.run(main, autostart: false, files: [("wall.json", wall)], () => {
+    expect run_command("wall.json -o out")
+      == refused("{names} together make one rectangle, so describe them as one")
+    expect pages() == [none, none, none]
+  })
+}
+
+test "studs that make an L, or are of two materials, are still two" with scenarios {
+  features = [
+    stud("King", 100),
+    `{"kind": "stud", "name": "Jack", "layer": 2, "left_mm": 138, "height_mm": 200}`,
+    stud("Timber post", 400),
+    `{"kind": "stud", "name": "Steel post", "layer": 2, "left_mm": 438, "material": "steel"}`,
+  ]
+  expect_answers(600, "", features, """
+    No.  Feature      What it is             Surface °C  Blurred °C  Verdict
+      1  King         wood stud in layer 2       -1.235      -1.131  noticeable
+      2  Jack         wood stud in layer 2       -1.168      -1.066  noticeable
+      3  Timber post  wood stud in layer 2       -1.244      -1.124  noticeable
+      4  Steel post   steel stud in layer 2      -5.652      -5.251  noticeable
+
+    4 of 4 hidden features could be noticed.
+    """)
+}

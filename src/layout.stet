@@ -1,7 +1,7 @@
 // What a description means, one cubic millimeter at a time, as README.md tells it to an instructor.
 // Only claims use this. It shares no arithmetic with the code that they judge, so keep it that way.
 import ./description { Description, Feature, Length, Pipe, Point }
-import ./geometry { Spot }
+import ./geometry { Block, Spot }
 
 // A feature fills a spot if the instructor put it there. A pipe's lagging is part of the pipe.
 pub spec fn fills(feature: Feature, wall: Description, spot: Spot) -> Bool {
@@ -86,6 +86,27 @@ pub spec fn has_clash(wall: Description, pipe_name: Str, cable_name: Str, spot: 
         and cable is :cable(wiring)
         and wiring.name == cable_name
     }
+  }
+}
+
+// One stud or gap could take the place of both, and the wall would be just the same.
+pub spec fn are_one(first: Feature, second: Feature, wall: Description) -> Bool {
+  is_alike = match (first, second) {
+    (:stud(a), :stud(b)) => a.layer == b.layer and a.material == b.material
+    (:gap(a), :gap(b)) => a.layer == b.layer
+    else => false
+  }
+
+  is_alike and any whole: Block {
+    every spot: Spot {
+      whole.has(spot) == (fills(first, wall, spot) or fills(second, wall, spot))
+    }
+  }
+}
+
+pub spec fn has_no_twins(wall: Description) -> Bool {
+  every j, second in wall.features {
+    every i in 0..j { not are_one(wall.features[i], second, wall) }
   }
 }
 

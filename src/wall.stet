@@ -43,6 +43,9 @@ pub type Wall { pub readonly description: Description, pub readonly hidden: List
   claim every placed in @hidden { is_bare_shape_of(placed.bare, placed.feature, @description) }
   claim layout.has_no_clash(@description) and keeps_pipes_from_cables(@hidden)
 
+  // A trainee is never asked to find two studs or gaps that might as well be one.
+  claim layout.has_no_twins(@description)
+
 // The shape isn't empty, and is just where the instructor put the feature.
 pub spec fn is_shape_of(shape: Shape, feature: Feature, wall: Description) -> Bool {
   shape.blocks.size > 0 and every spot: Spot { shape.has(spot) == fills(feature, wall, spot) }
@@ -75,14 +78,14 @@ pub fn Wall.new(take described: Description) -> Wall {
 
   claim if succeeds { identical(result.description, wall) }
 
-  // Every wall that could be built is accepted, and no other.
-  claim succeeds == (is_well_formed and layout.has_no_clash(wall))
+  // Every wall that could be built and has no twins is accepted, and no other.
+  claim succeeds == (is_well_formed and layout.has_no_clash(wall) and layout.has_no_twins(wall))
 
   // A clash that's reported is real, and has the names of the pipe and the cable that meet there.
   claim if fails Refusal.clash(pipe, cable, spot) { layout.has_clash(wall, pipe, cable, spot) }
 
-  // If a clash is all that's wrong, that's the reason given.
-  claim if fails and is_well_formed { fails Refusal.clash(_, _, _) }
+  // If a clash is all that's wrong, or all but twins, that's the reason given.
+  claim if is_well_formed and not layout.has_no_clash(wall) { fails Refusal.clash(_, _, _) }
 
   refuse_repeated_names(described.features)
   hidden = described.features.map(feature => place(feature, described))

@@ -32,7 +32,11 @@ None.
   a cable that only touch are accepted, and a 1 mm overlap is refused, whatever `cell_mm` is. The
   first clash is the one named.
 - Two pipes, or two cables, may share a cell, as in a tee or a bundle.
-- A repeated name, or a feature that doesn't fit, is reported before any clash.
+- A repeated name, or a feature that doesn't fit, is reported before any clash, and a clash before two
+  studs or gaps that make one rectangle. Such a pair is a fault of the wall, so it's reported before a
+  bad report or too many cells. Only the first pair is named.
+- Studs and gaps are only compared in pairs, so three or more that make a rectangle are accepted if no
+  two of them do.
 - A pipe or a cable reaches half its diameter past each end of its route, and is cut off at the
   wall's edge. Any other feature that sticks out of the wall is refused, as is a route that leaves it.
 - Lagging is as thick past a pipe's ends as on its sides, and is cut off at the wall's edge too. It
@@ -43,8 +47,8 @@ None.
 - Where features overlap, a pipe, its lagging or a cable displaces a stud, a stud displaces a gap,
   steel displaces wood, and hotter water displaces cooler. Cables' heat adds up, and so does that of
   one cable where it runs back along itself.
-- Features are taken out one at a time, so one that another wholly duplicates isn't noticeable.
-  A pipe's lagging goes with it, so even water at the wall's own temperature can be noticeable.
+- Features are taken out one at a time, so one that others wholly duplicate or displace isn't
+  noticeable. A pipe's lagging goes with it, so even water at the wall's own temperature can be.
 - A change is rounded to 0.001 °C before it's compared with the noise, and a tie isn't noticeable.
 - A feature that's lost in blur isn't noticeable, though it beats the noise on the wall.
 - A verdict that's marked as close is tallied and traced on the answer sheet as it would be without

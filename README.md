@@ -77,6 +77,10 @@ from the inside face. Layers go from the inside out, and are numbered from 1.
   `polystyrene` or `polyurethane`.
 - A steel stud is a thin channel. It conducts 1.05 W/m·K more than whatever it stands in: a gap where
   there's one, and otherwise its layer. It displaces wood, and overlapping steel counts once.
+- Two studs of one material, or two gaps, are refused if they're in one layer and together make exactly
+  one rectangle, since the picture would show just one. They may touch or overlap, or one may lie inside
+  the other. Describe them as one, such as a 76 mm stud. A pair that makes an L or a T, or is 1 mm apart,
+  is accepted, but beware: it may look like one too, and a trainee still has to find each that's counted.
 - A route is the center line, as `[x, y]` points joined by horizontal or vertical runs. `depth_mm` is
   to the near side. A pipe and a cable that claim the same cell are refused, with both named.
 - The noise and the blur are standard deviations.
@@ -189,10 +193,12 @@ Proved:
   the bare pipes' cells. Those conduct as copper, and a pipe's other cells as foam.
 - **The limit on cells.** No grid is made that has more cells than `--max-cells`. That one within the
   limit is never refused is only tested.
-- **Clashes.** A wall passes its checks exactly when its names differ, its features fit, and no pipe
-  meets a cable. If a clash is all that's wrong, that's the reason given. A clash that's reported is
-  real, and names that pipe and that cable. No cell has both water and current. The reasons given for
-  other faults, which names count as the same, and which materials are insulation are only tested.
+- **Refusals.** A wall passes its checks exactly when its names differ, its features fit, no pipe
+  meets a cable, and no two studs of one material, or gaps, make one rectangle in one layer. If the
+  names differ and the features fit, any clash is the reason given. A clash that's reported is real,
+  and names that pipe and that cable. No cell has both water and current. Two that are reported as
+  making one rectangle do make one, and the wall fails no other check. The reasons given for other
+  faults, which names count as the same, and which materials are insulation are only tested.
 - **The list of answers** has exactly one entry for each feature described, in order.
 - **Verdicts.** An answer's Surface number is the largest change on the camera's side, rounded, when
   just that feature is taken out of the same grid. Its Blurred number is the largest after the blur.

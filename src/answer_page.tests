@@ -1,4 +1,4 @@
-import ./description { Pipe, Side, Stud }
+import ./description { Feature, Pipe, Side, Stud }
 import ./grid { Grid }
 import ./samples { Sketch, between, made_up_survey, number, photo_area }
 import ./wall { Wall }
@@ -11,12 +11,13 @@ fn surveyed(described: Description) -> Survey {
 type FewSketches = List<Sketch> where it.size <= 12
 
 test "both sheets have every feature exactly once, with its own verdict" (
-  sketches: FewSketches,
+  drawn: FewSketches,
   has_scale: Bool,
 ) {
+  sketches = samples.buildable(drawn)
   var described = Description { ..samples.sketched_wall(sketches), cell_mm: 200 }
   if has_scale { described.camera.scale_c = (18.5, 20.5) }
-  found = surveyed(described) catch wall.Refusal(:clash(_, _, _)) { return }
+  found = surveyed(described)
   (svg, text) = (draw(described, found), sheet.as_text(described, found.answers))
   expect svg.count("stroke-dasharray") == sketches.size
   for i in 0..sketches.size {
@@ -200,8 +201,13 @@ test "the sheet gives the layers, a stud's material, and the meaning of the line
 }
 
 test "no answer is written over another, or off the page, even with long names" {
-  described =
-    samples.winter_wall(List.filled_by(30, i => samples.stud("{"long ".repeat(i)}post", i)))
+  described = samples.winter_wall(List.filled_by(30, i => Feature.stud(Stud {
+    name: "{"long ".repeat(i)}post",
+    layer: 2,
+    left_mm: 2 * i,
+    width_mm: 1,
+  })))
+
   svg = draw(described, made_up_survey(described, Verdict.all))
   var bottom = 0.0
   for row in between(svg, "<g font-weight=", "</g>") {

@@ -1,4 +1,5 @@
 // Shapes in whole millimeters, so that whether two of them meet is never a matter of rounding.
+part proofs/geometry
 
 // A span includes its start and not its end, so two that only touch have nothing in common.
 pub data Span { start: Size, end: Size } where start < end
@@ -17,6 +18,9 @@ fn Span.first_shared(self, other: Span) -> Int? {
   first = max(@start, other.start)
   if first < min(@end, other.end) { first } else { none }
 }
+
+fn Span.covers(self, other: Span) -> Bool { @start <= other.start and other.end <= @end }
+fn Span.touches(self, other: Span) -> Bool { @start <= other.end and other.start <= @end }
 
 fn Span.fraction_in(self, other: Span) -> F64 {
   F64(max(min(@end, other.end) - max(@start, other.start), 0)) / F64(@length())
@@ -65,6 +69,28 @@ fn Block.shared_spot(self, other: Block) -> Spot? {
     y: try @y.first_shared(other.y),
     depth: try @depth.first_shared(other.depth),
   }
+}
+
+fn Block.covers(self, other: Block) -> Bool {
+  @x.covers(other.x) and @y.covers(other.y) and @depth.covers(other.depth)
+}
+
+pub spec fn Block.is_union_of(self, a: Block, b: Block) -> Bool {
+  every spot: Spot { @has(spot) == (a.has(spot) or b.has(spot)) }
+}
+
+// Two blocks make one if either has the other in it, or if they're in line and touch.
+pub fn Block.makes_one_with(self, other: Block) -> Bool {
+  claim result == any whole: Block { whole.is_union_of(self, other) }
+
+  is_one = @covers(other)
+    or other.covers(self)
+    or (@x.touches(other.x) and @y == other.y and @depth == other.depth)
+    or (@x == other.x and @y.touches(other.y) and @depth == other.depth)
+    or (@x == other.x and @y == other.y and @depth.touches(other.depth))
+  prove if is_one { @hull(other).is_union_of(self, other) } else { has_hole(self, other) }
+  proof a_hole_rules_out_a_union(self, other)
+  is_one
 }
 
 fn Block.squared_distance(self, x: Int, y: Int) -> Int {

@@ -7,11 +7,7 @@ type CellSize = Int where 15 <= it <= 300
 expect cut(25, [Span { start: 3, end: 4 }], 10).map(cell => cell.end) == [3, 4, 11, 18, 25]
 
 test "the cells fill the wall, and none is too long" (sketches: List<Sketch>, cell_mm: CellSize) {
-  grid = Grid(
-    Wall(Description { ..samples.sketched_wall(sketches), cell_mm }) catch :clash(_, _, _) {
-      return
-    }
-  )
+  grid = Grid(Wall(Description { ..samples.sketched_wall(samples.buildable(sketches)), cell_mm }))
   for (cells, length) in [(grid.columns, 200), (grid.rows, 200), (grid.slices, 85)] {
     expect cells[0].start == 0 and cells[cells.size - 1].end == length
     for i in 1..cells.size { expect cells[i].start == cells[i - 1].end }

@@ -329,7 +329,7 @@ test "steel conducts 1.05 more than its place would with no studs, however many 
 }
 
 test "the heat that leaves the wall is what its cables make" (sketches: List<Sketch>) {
-  dry = sketches.filter(sketch => sketch.kind != :pipe)
+  dry = samples.buildable(sketches.filter(sketch => sketch.kind != :pipe))
   made = dry.filter(sketch => sketch.kind == :cable).sum(cable => {
     (amps, length) = (5.0 * F64(cable.y), F64(260 - 35 * cable.y) / 1000.0)
     amps * amps * 0.0172 * 2.0 * length / 2.5
@@ -374,15 +374,14 @@ test "a cable heats each place as its legs would, if each were a cable of its ow
 test "with no cable, nothing is hotter than the water or colder than the air" (
   sketches: List<Sketch>,
 ) {
-  (_, celsius) = solved(samples.sketched_wall(sketches.filter(sketch => sketch.kind != :cable)))
+  unwired = samples.buildable(sketches.filter(sketch => sketch.kind != :cable))
+  (_, celsius) = solved(samples.sketched_wall(unwired))
   expect celsius.cells.all(cell => -5.0 < cell < 70.00001)
 }
 
-test "the order of the features doesn't matter" (sketches: List<Sketch>) {
-  (_, forward) = solved(samples.sketched_wall(sketches)) catch wall.Refusal(:clash(_, _, _)) {
-    return
-  }
-
+test "the order of the features doesn't matter" (drawn: List<Sketch>) {
+  sketches = samples.buildable(drawn)
+  (_, forward) = solved(samples.sketched_wall(sketches))
   (_, backward) = solved(samples.sketched_wall(sketches.reversed()))
   for cell, celsius in forward.cells { expect is_near(celsius, backward.cells[cell]) }
 }

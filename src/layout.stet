@@ -89,15 +89,17 @@ pub spec fn has_clash(wall: Description, pipe_name: Str, cable_name: Str, spot: 
   }
 }
 
-// One stud or gap could take the place of both, and the wall would be just the same.
-pub spec fn are_one(first: Feature, second: Feature, wall: Description) -> Bool {
-  is_alike = match (first, second) {
+pub spec fn are_alike(first: Feature, second: Feature) -> Bool {
+  match (first, second) {
     (:stud(a), :stud(b)) => a.layer == b.layer and a.material == b.material
     (:gap(a), :gap(b)) => a.layer == b.layer
     else => false
   }
+}
 
-  is_alike and any whole: Block {
+// One stud or gap could take the place of both, and the wall would be just the same.
+pub spec fn are_one(first: Feature, second: Feature, wall: Description) -> Bool {
+  are_alike(first, second) and any whole: Block {
     every spot: Spot {
       whole.has(spot) == (fills(first, wall, spot) or fills(second, wall, spot))
     }
@@ -107,6 +109,17 @@ pub spec fn are_one(first: Feature, second: Feature, wall: Description) -> Bool 
 pub spec fn has_no_twins(wall: Description) -> Bool {
   every j, second in wall.features {
     every i in 0..j { not are_one(wall.features[i], second, wall) }
+  }
+}
+
+// The wall has two features by these names, and they are twins.
+pub spec fn has_twins(wall: Description, first_name: Str, second_name: Str) -> Bool {
+  any j, second in wall.features {
+    any i in 0..j {
+      are_one(wall.features[i], second, wall)
+        and wall.features[i].name() == first_name
+        and second.name() == second_name
+    }
   }
 }
 

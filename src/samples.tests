@@ -80,11 +80,12 @@ pub fn sketched_wall(sketches: [Sketch]) -> Description {
   winter_wall(features)
 }
 
-// Leaves out each sketch that clashes with an earlier one, so that crowded walls get tested too.
+// Leaves out each sketch that clashes with an earlier one or is its twin, so that crowded walls get
+// tested too.
 pub fn buildable(sketches: [Sketch]) -> List<Sketch> {
   var kept = List<Sketch>()
   for sketch in sketches {
-    _ = Wall(sketched_wall(kept + [sketch])) catch :clash(_, _, _) { continue }
+    _ = Wall(sketched_wall(kept + [sketch])) catch :clash(_, _, _) | :twins(_, _, _) { continue }
     kept.push(sketch)
   }
 

@@ -173,8 +173,8 @@ test "a blurry camera loses a thin line that a sharp one shows" {
 }
 
 test "a feature that another one covers changes nothing, and is still listed" {
-  survey =
-    seen_by(Camera { noise_c: 0 }, [samples.gap("Wide", 0, 150), samples.gap("Within", 50, 50)])
+  wide = Stud { name: "Wide", layer: 2, left_mm: 0, width_mm: 150, material: :steel }
+  survey = seen_by(Camera { noise_c: 0 }, [:stud(wide), samples.stud("Within", 50)])
   expect survey.verdicts() == [:noticeable, :lost_in_noise]
 }
 
@@ -182,9 +182,9 @@ test "the seed changes the picture, and never an answer" (
   sketches: [Sketch; 3],
   scale: ScaleSketch?,
 ) {
-  var described = samples.sketched_wall(sketches)
+  var described = samples.sketched_wall(samples.buildable(sketches))
   described.camera.scale_c = scale?.ends()
-  first = surveyed(described) catch wall.Refusal(:clash(_, _, _)) { return }
+  first = surveyed(described)
   described.camera.seed += 1
   second = surveyed(described)
   expect first.answers == second.answers

@@ -10,6 +10,7 @@ pub type Refusal =
   | lagging_sticks_out(Text)
   | no_such_layer(name: Text, layer: Int)
   | not_insulation(name: Text, layer: Int)
+  | twins(kind: Text, first: Text, second: Text)
 
 pub fn Refusal.message(self) -> Text {
   match self {
@@ -20,6 +21,8 @@ pub fn Refusal.message(self) -> Text {
     :lagging_sticks_out(name) => "the lagging of pipe \"{name}\" sticks out of the wall"
     :no_such_layer(name, layer) => "\"{name}\" is in layer {layer}, which the wall doesn't have"
     :not_insulation(name, layer) => "gap \"{name}\" is in layer {layer}, which isn't insulation"
+    :twins(kind, first, second) =>
+      "{kind}s \"{first}\" and \"{second}\" together make one rectangle, so describe them as one"
   }
 }
 
@@ -33,6 +36,7 @@ pub type Placed {
   claim every spot: Spot {
     if @bare.has(spot) { @shape.has(spot) }
   }
+  claim if @feature is :stud(_) | :gap(_) { @shape.blocks.size == 1 }
 
 // Only a Wall can be solved or drawn, and only `Wall.new` makes one.
 pub type Wall { pub readonly description: Description, pub readonly hidden: List<Placed> }
@@ -84,12 +88,18 @@ pub fn Wall.new(take described: Description) -> Wall {
   // A clash that's reported is real, and has the names of the pipe and the cable that meet there.
   claim if fails Refusal.clash(pipe, cable, spot) { layout.has_clash(wall, pipe, cable, spot) }
 
+  // Twins that are reported are real, and are all that's wrong.
+  claim if fails Refusal.twins(_, first, second) {
+    layout.has_twins(wall, first, second) and is_well_formed and layout.has_no_clash(wall)
+  }
+
   // If a clash is all that's wrong, or all but twins, that's the reason given.
   claim if is_well_formed and not layout.has_no_clash(wall) { fails Refusal.clash(_, _, _) }
 
   refuse_repeated_names(described.features)
   hidden = described.features.map(feature => place(feature, described))
   refuse_clashes(hidden)
+  refuse_twins(hidden, described)
   Wall { description: described, hidden }
 }
 
@@ -103,6 +113,7 @@ spec fn has_distinct_names(features: [Feature]) -> Bool {
 fn refuse_repeated_names(features: [Feature]) {
   claim succeeds == has_distinct_names(features)
   claim never fails Refusal.clash(_, _, _)
+  claim never fails Refusal.twins(_, _, _)
 
   var names = Set<Text>()
   for feature in features {
@@ -137,9 +148,45 @@ fn refuse_clashes(hidden: [Placed]) {
   }
 }
 
+// The picture can't show that such a pair is two, so a trainee would be marked down for seeing one.
+fn refuse_twins(hidden: [Placed], wall: Description) {
+  proved require hidden.size == wall.features.size
+  proved require every i, placed in hidden {
+    identical(placed.feature, wall.features[i]) and is_shape_of(placed.shape, placed.feature, wall)
+  }
+
+  claim succeeds == layout.has_no_twins(wall)
+  claim if fails { fails Refusal.twins(_, _, _) }
+  claim if fails Refusal.twins(_, first, second) { layout.has_twins(wall, first, second) }
+
+  for j, second in hidden {
+    for first in hidden[..j] {
+      if are_twins(first, second, wall) {
+        kind = if first.feature is :stud(_) { "stud" } else { "gap" }
+        fail Refusal.twins(kind, first.feature.name(), second.feature.name())
+      }
+    }
+  }
+}
+
+fn are_twins(first: Placed, second: Placed, wall: Description) -> Bool {
+  proved require is_shape_of(first.shape, first.feature, wall)
+  proved require is_shape_of(second.shape, second.feature, wall)
+  claim result == layout.are_one(first.feature, second.feature, wall)
+
+  is_alike = match (first.feature, second.feature) {
+    (:stud(a), :stud(b)) => a.layer == b.layer and a.material == b.material
+    (:gap(a), :gap(b)) => a.layer == b.layer
+    else => false
+  }
+
+  is_alike and first.shape.blocks[0].makes_one_with(second.shape.blocks[0])
+}
+
 fn place(feature: Feature, wall: Description) -> Placed {
   claim succeeds == fits(feature, wall)
   claim never fails Refusal.clash(_, _, _)
+  claim never fails Refusal.twins(_, _, _)
   claim if succeeds { identical(result.feature, feature) }
   claim if succeeds { is_shape_of(result.shape, feature, wall) }
   claim if succeeds { is_bare_shape_of(result.bare, feature, wall) }
@@ -168,7 +215,7 @@ type Site { wall: read Description, name: Str }
 
 // A rectangle that goes right through one layer.
 fn Site.patch(self, layer: Int, corner: Point, width: Length, height: Length?) -> Shape {
-  claim if succeeds { result.blocks.size > 0 }
+  claim if succeeds { result.blocks.size == 1 }
   claim if succeeds {
     every spot: Spot {
       result.has(spot)

@@ -137,3 +137,72 @@ test "a cable may touch a pipe's lagging, but not enter it by a millimeter" {
       "pipe \"Pipe\" and cable \"Cable\" claim the same cell, at x 80, y 45, depth {max(depth, 17)} mm"
     }
 }
+
+const as_one = "together make one rectangle, so describe them as one"
+
+// Every stretch of an edge that's 4 mm long, as a start and a length.
+fn stretches() -> List<(Int, Int)> {
+  [0, 1, 2, 3].flat_map(start => List.filled_by(4 - start, i => (start, i + 1)))
+}
+
+fn patch(name: Str, x: (Int, Int), y: (Int, Int)) -> Feature {
+  :gap(Gap { name, layer: 2, left_mm: x.0, width_mm: x.1, bottom_mm: y.0, height_mm: y.1 })
+}
+
+fn squares(x: (Int, Int), y: (Int, Int)) -> List<(Int, Int)> {
+  List.filled_by(x.1 * y.1, i => (x.0 + i % x.1, y.0 + i / x.1))
+}
+
+// Squares make a rectangle if they're every crossing of their columns and rows, and none is
+// skipped.
+fn is_rectangle(filled: [(Int, Int)]) -> Bool {
+  lines = [filled.map(at => at.0), filled.map(at => at.1)].map(ats => Set.of(ats).keys().sorted())
+  Set.of(filled).size == lines[0].size * lines[1].size
+    and lines.all(ats => ats[ats.size - 1] - ats[0] == ats.size - 1)
+}
+
+test "two gaps are refused just when the squares that they fill make a rectangle" {
+  places = stretches().flat_map(x => stretches().map(y => (x, y)))
+  for (x, y) in places {
+    for (other_x, other_y) in places {
+      is_one = is_rectangle(squares(x, y) + squares(other_x, other_y))
+      expect refusal([patch("a", x, y), patch("b", other_x, other_y)])
+        == if is_one { "gaps \"a\" and \"b\" {as_one}" } else { "accepted" }
+    }
+  }
+}
+
+test "twins are of one kind, material and layer, with anything listed between them" {
+  steel = Stud { name: "a", layer: 2, left_mm: 0, material: :steel }
+  beside = Stud { ..steel, name: "b", left_mm: 38, height_mm: 200 }
+  expect refusal([:stud(steel), samples.gap("c", 0, 76), :stud(beside)])
+    == "studs \"a\" and \"b\" {as_one}"
+
+  other = each(
+    Feature.stud(Stud { ..beside, material: :wood }),
+    Feature.stud(Stud { ..beside, layer: 1 }),
+    Feature.stud(Stud { ..steel, name: "b", layer: 3 }),
+    samples.gap("b", 38, 38),
+  )
+  expect refusal([:stud(steel), other]) == "accepted"
+}
+
+test "two gaps that are back to back aren't twins" {
+  gap = Gap { name: "a", layer: 1, left_mm: 0, width_mm: 50 }
+  var described = winter_wall([:gap(gap), :gap(Gap { ..gap, name: "b", layer: 2 })])
+  described.layers[0].material = :cellulose
+  expect Wall(described).hidden.size == 2
+}
+
+test "any other fault is reported ahead of twins, even if it's listed after them" {
+  faulty: List<Feature> = each(
+    [samples.pipe("Pipe", 100, 20), samples.cable("Cable", 50, 30)],
+    [samples.stud("c", 100), samples.stud("C", 150)],
+    [samples.stud("c", 163)],
+    [samples.pipe("c", 100, 20, lagging_mm: 21)],
+    [:gap(Gap { name: "c", layer: 1, left_mm: 0, width_mm: 50 })],
+  )
+
+  twins = [samples.stud("a", 0), samples.stud("b", 38)]
+  expect refusal(twins[..] + faulty) == refusal(faulty) and refusal(faulty) != "accepted"
+}

@@ -1,4 +1,5 @@
 // These tests run the real main on a simulated machine.
+import file_details
 import tasks
 import server/scenarios { CommandResult, check_concurrent, read_file, run_command, write_file }
 import ./camera
@@ -913,4 +914,20 @@ test "studs that make an L, or are of two materials, are still two" with scenari
 
     4 of 4 hidden features could be noticed.
     """)
+}
+
+test "if picture.svg is a link to a page with answers, the run fails and leaves none there"
+    with scenarios {
+  page: Path = each("answers.svg", "graded.svg")
+  with_hall(() => {
+    write_file("report.json", report_of([]))
+    io.make_folders("out")
+    file_details.make_symlink(page, "out/picture.svg")
+    expect run_command("wall.json -o out --grade report.json") == CommandResult {
+      exit_code: 3,
+      stderr: "warm-shapes: picture.svg is a link to another of the pages, so remove the link\n",
+    }
+
+    expect pages() == [none, none, none]
+  })
 }

@@ -931,3 +931,63 @@ test "if picture.svg is a link to a page with answers, the run fails and leaves 
     expect pages() == [none, none, none]
   })
 }
+
+// What a name in the folder can be before a run. The fourth name isn't a page.
+type Entry = missing | file | link(FileNumber) | hard_link(FileNumber)
+type FileNumber = Int where 0 <= it < 4
+
+const file_names: List<Text> = ["picture.svg", "answers.svg", "graded.svg", "other.svg"]
+
+fn lay_out(entries: [Entry; 4]) {
+  folder = io.Folder.open_or_create("out")
+  for i, entry in entries {
+    if entry == :file { io.save("out/{file_names[i]}", "old") }
+  }
+
+  for i, entry in entries {
+    match entry {
+      :link(to) => file_details.make_symlink_below(folder, file_names[i], file_names[to])
+      :hard_link(to) if entries[to] == :file =>
+        file_details.make_hard_link("out/{file_names[to]}", "out/{file_names[i]}")
+      else => {}
+    }
+  }
+}
+
+// Follows links, as a browser would.
+fn opened(file: Path) -> Text? {
+  io.read_text(file) catch _ { return none }
+}
+
+test "whatever links the folder has, a run leaves each page under its own name, or exits with 3" (
+  entries: [Entry; 4],
+  is_graded: Bool,
+) with scenarios {
+  with_hall(() => {
+    write_file("report.json", report_of([]))
+    inputs = if is_graded { "wall.json --grade report.json" } else { "wall.json" }
+    clean = run_command("{inputs} -o clean")
+    lay_out(entries)
+    result = run_command("{inputs} -o out")
+
+    // Even a run that fails puts no answers where a trainee would look.
+    expect [none, "old", opened("clean/picture.svg")].has(opened("out/picture.svg"))
+    if result.exit_code == 0 {
+      expect result == clean
+      for i in 0..3 {
+        expect opened("out/{file_names[i]}") == opened("clean/{file_names[i]}")
+      }
+    } else {
+      expect result.exit_code == 3 and result.stdout == ""
+      expect entries.any(entry => entry is :link(_))
+    }
+  })
+}
+
+test "picture.svg may be a link to a file that isn't a page" with scenarios {
+  with_hall(() => {
+    lay_out([:link(3), :missing, :missing, each(Entry.missing, :file)])
+    expect run_command("wall.json -o out") == CommandResult { stdout: hall_answers }
+    expect opened("out/other.svg") is some(svg) and svg.contains(">Hall<")
+  })
+}

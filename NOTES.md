@@ -76,6 +76,9 @@ None.
   is refused by its path in the JSON, which counts from 0, as in `findings[0].at_mm[1]`.
 - A run whose wall or report is the folder's picture.svg, answers.svg or graded.svg is refused with
   exit 1, even without `--grade`.
+- If picture.svg is a link that leads to answers.svg or graded.svg, even by other links or without
+  `--grade`, the run exits with 3. The link stays, and the folder is left with no pages. A link to any
+  other file in the folder is followed.
 - On the graded page a finding is a dot, which a line joins to a tag such as "finding 2". Tags cover
   no number or dot, and go below the picture when it has no room left. A dot is always at its
   finding's place, even on top of a feature's number.

@@ -38,7 +38,7 @@ could change such a verdict, so it's left out of a trainee's grades. The answer 
 usual, and a line below the tally says how many there are.
 
 It exits with 1 if the wall or the report is refused, 2 for a wrong command line or a file that can't
-be read, and 3 if the output can't be written.
+be read, and 3 if the output can't be written, or if picture.svg is a link to one of the other pages.
 
 ## Describing a wall
 
@@ -217,8 +217,9 @@ Proved:
   are printed and drawn. A run only succeeds if it has saved and printed them. No file changes until
   every page is drawn, and a file is only replaced or removed after a check that it's neither the
   wall nor the report. The old grades and answers are removed, then the picture is saved, then its
-  answers, and then any grades. The files' folder and names, the exit codes, and that this order holds
-  up against crashes, failing disks and overlapping runs are only tested.
+  answers, and then any grades. The files' folder and names, the exit codes, that no link puts answers
+  at picture.svg, and that this order holds up against crashes, failing disks and overlapping runs are
+  only tested.
 
 The proofs don't say that a run finishes. A wall that passes its checks can still have too many cells,
 or a heat flow that doesn't settle.

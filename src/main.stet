@@ -125,6 +125,19 @@ fn save(
   io.remove(graded_file)
   io.remove(answers_file)
   io.save(picture_file, practice)
+
+  // Saving follows links, so the picture may have landed where answers are about to go. That only
+  // shows now, since a link can lead to a file that isn't there yet.
+  for file in [answers_file, graded_file] {
+    if io.is_same_file(picture_file, file) {
+      io.remove(file)
+      fail Failure(
+        :output_lost,
+        "picture.svg is a link to another of the pages, so remove the link",
+      )
+    }
+  }
+
   io.save(answers_file, answers)
   if graded is some(page) { io.save(graded_file, page) }
 }

@@ -47,6 +47,12 @@ ln -s again/graded.svg link.json
 expect_exit 1 "$PROGRAM" link.json -o again
 cmp wall.json again/graded.svg
 
+# The trainee's page never becomes the answer sheet by a link.
+mkdir linked
+ln -s answers.svg linked/picture.svg
+expect_exit 3 "$PROGRAM" wall.json -o linked
+test ! -e linked/picture.svg
+
 # Running the oven's cable into the hot pipe is refused, and leaves the last lesson as it was.
 sed 's/"depth_mm": 25/"depth_mm": 35/; s/\[1080, 400\]/&, [1700, 400]/' \
   "$examples/kitchen.json" > clash.json

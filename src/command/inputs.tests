@@ -61,6 +61,12 @@ pub const insulated_brick: List<Layer> = [
   layer("brick", 100),
 ]
 
+pub const timber_frame: List<Layer> = [
+  layer("drywall", 13),
+  layer("fiberglass", 90),
+  layer("plywood", 12),
+]
+
 pub const plastered_brick: List<Layer> = [layer("plaster", 15), layer("brick", 100)]
 
 // A wall in winter. It's low, so that it's quick to solve.

@@ -3,7 +3,7 @@ import server/scenarios { read_file, run_command, write_file }
 import ../main { expect_refused, grade_hall, pages, printed_for, with_wall }
 import ./inputs {
   Feature, WallFile, bell, cable, gap, hall, hole, pipe, plastered_brick, post, riser, stud,
-  wall_file,
+  timber_frame, wall_file,
 }
 
 test "a lagged pipe is fainter than a bare one, and its row says so" with scenarios {
@@ -97,6 +97,30 @@ test "refuses lagging that goes beyond a face, is negative or meets a cable" wit
   )
 
   expect_refused(wall_file(600, features, plastered_brick), message)
+}
+
+// Its lagging starts 27 mm deep, and a cable is 10 mm thick.
+const hot_feed = pipe("Hot feed", [(200, 0), (200, 60)], lagging_mm: 13)
+
+test "a cable may touch a pipe's lagging" with scenarios {
+  oven = cable("Oven", [(120, 30), (300, 30)], 16.0, depth_mm: 17)
+  expect printed_for(wall_file(300, [hot_feed, oven], timber_frame, height_mm: 60)) == """
+    No.  Feature   What it is                             Surface °C  Blurred °C  Verdict
+      1  Hot feed  55 °C pipe, 40 mm deep, 13 mm lagging      +2.440      +2.262  noticeable
+      2  Oven      16 A cable, 17 mm deep                     +7.453      +6.759  noticeable
+
+    2 of 2 hidden features could be noticed.
+    """
+}
+
+test "a cable that's 1 mm into lagging is refused, ahead of two studs that make one"
+    with scenarios {
+  oven = cable("Oven", [(120, 30), (300, 30)], 16.0, depth_mm: 18)
+  features = [stud("King", 20), stud("Jack", 58), hot_feed, oven]
+  expect_refused(
+    wall_file(300, features, timber_frame, height_mm: 60),
+    `pipe "Hot feed" and cable "Oven" claim the same cell, at x 180, y 25, depth 27 mm`,
+  )
 }
 
 test "only the answers mention lagging, and not the trainee's page" with scenarios {

@@ -1,7 +1,9 @@
 // Walls that are refused, and what the instructor is told.
 import server/scenarios { CommandResult, run_command }
 import ../main { expect_refused, refused, with_wall, with_wall_in_little_memory }
-import ./inputs { Feature, WallFile, bell, gap, hall, hole, layer, post, riser, stud, wall_file }
+import ./inputs {
+  Feature, WallFile, bell, gap, hall, hole, layer, post, riser, stud, timber_frame, wall_file,
+}
 
 test "says what's wrong with a description or its file" with scenarios {
   with_wall(WallFile { ..hall, layers: [layer("drywall", 0), layer("mineral_wool", 90)] }, () => {
@@ -12,6 +14,17 @@ test "says what's wrong with a description or its file" with scenarios {
       stderr: "warm-shapes: \"none.json\": no such file or folder\n",
     }
   })
+}
+
+test "refuses two names that differ only in case and spacing" with scenarios {
+  features = [stud("Stud A", 20), stud("stud  a", 200)]
+  file = wall_file(300, features, timber_frame, height_mm: 60)
+  expect_refused(file, `two features are named "stud  a"`)
+}
+
+test "refuses a gap in a layer that isn't insulation" with scenarios {
+  file = wall_file(300, [gap("Hole", 100, 50, layer: 1)], timber_frame, height_mm: 60)
+  expect_refused(file, `gap "Hole" is in layer 1, which isn't insulation`)
 }
 
 test "refuses a pipe and a cable in one cell, and names both" with scenarios {
@@ -35,10 +48,12 @@ test "refuses two studs or two gaps that the picture would show as one" with sce
 }
 
 test "refuses a grid that's larger than it was told to allow" with scenarios {
-  with_wall(hall, () => {
-    expect run_command("wall.json -o out --max-cells 107")
-      == refused("the grid needs 108 cells, so raise cell_mm or --max-cells")
-    expect run_command("wall.json -o out --max-cells 108").exit_code == 0
+  one_stud = wall_file(300, [stud("Stud", 130)], timber_frame, height_mm: 60)
+  (file, needed) = each((hall, 108), (one_stud, 672))
+  with_wall(file, () => {
+    expect run_command("wall.json -o out --max-cells {needed - 1}")
+      == refused("the grid needs {needed} cells, so raise cell_mm or --max-cells")
+    expect run_command("wall.json -o out --max-cells {needed}").exit_code == 0
   })
 }
 

@@ -1,7 +1,8 @@
 // Draws the answer sheet as SVG: the picture with each feature traced and numbered, and a table.
 import markup
 import ./description { Description, Point }
-import ./picture { Area, Page }
+import ./page { Area, Dot, Page, line_spacing, margin, text_size, wrapped_text }
+import ./picture
 import ./sheet { Column }
 import ./survey { Answer, Survey, Verdict }
 import ./wall { Placed }
@@ -23,9 +24,6 @@ table column_width(column: Column, has_lagging: Bool) -> F64 {
   :verdict                   | _     => 192.0
 }
 
-// A place on the page.
-pub data Dot { x: F64, y: F64 }
-
 // How a feature is traced. The dashes tell the verdicts apart on a black-and-white printout too.
 type Pen { color: Str, dashes: Str }
 
@@ -36,7 +34,7 @@ table pen_for(verdict: Verdict) -> Pen {
 
 pub fn draw(described: Description, survey: Survey) -> Text {
   var page = Page {}
-  area = page.add_photo("Answers: {described.title}", described, survey.picture)
+  area = picture.add_photo(edit page, "Answers: {described.title}", described, survey.picture)
   traced = tracings(survey.answers, described, area)
   page.parts.append(traced.lines + traced.badges)
   page.add_paragraph(sheet.layers(described))
@@ -105,8 +103,6 @@ fn on_page(point: Point, described: Description, area: Area) -> Dot {
   }
 }
 
-pub fn Dot.distance(self, other: Dot) -> F64 { (@x - other.x).hypot(@y - other.y) }
-
 // Picks a place on a line's longest leg, as near to its middle as the other badges allow.
 fn badge_place(line: [Dot], taken: [Dot]) -> Dot {
   legs = List.filled_by(line.size - 1, i => (line[i], line[i + 1]))
@@ -124,16 +120,15 @@ fn badge_place(line: [Dot], taken: [Dot]) -> Dot {
 // A small feature has no room for a second badge, so that one steps aside to the nearest clear
 // place on the picture. It only stays put if the whole picture is full of badges.
 fn clear_place(wanted: Dot, taken: [Dot], area: Area) -> Dot {
-  if wanted.is_clear_of(taken) { return wanted }
+  if is_clear(wanted, taken) { return wanted }
 
   xs = steps_through(wanted.x, area.left, area.width)
   places = steps_through(wanted.y, area.top, area.height).flat_map(y => xs.map(x => Dot { x, y }))
-  places.filter(place => place.is_clear_of(taken)).min_by(place => place.distance(wanted))
-    else wanted
+  places.filter(place => is_clear(place, taken)).min_by(place => place.distance(wanted)) else wanted
 }
 
-fn Dot.is_clear_of(self, taken: [Dot]) -> Bool {
-  taken.all(other => @distance(other) >= badge_clearance)
+fn is_clear(place: Dot, taken: [Dot]) -> Bool {
+  taken.all(other => place.distance(other) >= badge_clearance)
 }
 
 // The positions along one side of the picture that are a whole number of steps from `at`.
@@ -169,7 +164,7 @@ fn add_table(edit page: Page, answers: [Answer]) {
   has_lagging = answers.any(answer => answer.placed.feature is :pipe(pipe) and pipe.lagging_mm > 0)
   add_row(edit page, "bold", has_lagging, column => column.heading)
   for index, answer in answers {
-    place = Dot { x: picture.margin + badge_radius, y: page.bottom + badge_radius + 4.0 }
+    place = Dot { x: margin + badge_radius, y: page.bottom + badge_radius + 4.0 }
     page.parts.push(badge(index, answer, place))
     add_row(edit page, "normal", has_lagging, column => if column == :number {
       ""
@@ -180,25 +175,20 @@ fn add_table(edit page: Page, answers: [Answer]) {
 }
 
 fn add_row(edit page: Page, weight: Str, has_lagging: Bool, text_in: fn(Column) -> Text) {
-  var texts = List<Html>(), x = picture.margin, line_count = 1
+  var texts = List<Html>(), x = margin, line_count = 1
   for column in Column.all {
     width = column_width(column, has_lagging)
-    lines = picture.wrapped_text(
-      text_in(column),
-      x,
-      page.bottom + row_padding,
-      width - row_padding,
-      picture.text_size,
-    )
+    lines =
+      wrapped_text(text_in(column), x, page.bottom + row_padding, width - row_padding, text_size)
     line_count = max(line_count, lines.size)
     texts.append(lines)
     x += width
   }
 
-  page.bottom += F64(line_count) * picture.text_size * picture.line_spacing + 2.0 * row_padding
+  page.bottom += F64(line_count) * text_size * line_spacing + 2.0 * row_padding
   page.parts.push("""
     <g font-weight="{weight}">{texts}</g>
-    <path d="M{picture.margin} {page.bottom.round() + 0.5}H{x}" stroke="#d8d8e0"/>
+    <path d="M{margin} {page.bottom.round() + 0.5}H{x}" stroke="#d8d8e0"/>
 
     """)
 }

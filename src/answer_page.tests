@@ -1,5 +1,6 @@
 import ./description { Feature, Pipe, Side, Stud }
 import ./grid { Grid }
+import ./page { page_width }
 import ./samples { Sketch, between, made_up_survey, number, photo_area }
 import ./wall { Wall }
 
@@ -212,9 +213,9 @@ test "no answer is written over another, or off the page, even with long names" 
   var bottom = 0.0
   for row in between(svg, "<g font-weight=", "</g>") {
     starts = between(row, "<text x='", "' font-size").map(place => dot(place, "' y='"))
-    expect starts.all(start => start.y >= bottom + picture.text_size)
+    expect starts.all(start => start.y >= bottom + text_size)
     expect Set.of(starts.map(start => "{start.x}")).size == Column.all.size
-    expect starts.all(start => start.x < picture.page_width - 100.0)
+    expect starts.all(start => start.x < page_width - 100.0)
     bottom = starts.max_by(start => start.y)?.y else panic("an empty row")
   }
 

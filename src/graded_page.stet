@@ -1,11 +1,12 @@
 // Draws the page that's handed back to a trainee: the traced picture with their findings on it,
 // and their grades.
 import markup
-import ./answer_page { Dot }
+import ./answer_page
 import ./description { Description }
 import ./grade_sheet
 import ./grading { FindingGrade, Grades }
-import ./picture { Area, Page }
+import ./page { Area, Dot, Page, margin, page_width, wrapped_text }
+import ./picture
 import ./report { Finding, Report }
 import ./survey { Survey }
 
@@ -33,7 +34,7 @@ table meaning_of(grade: FindingGrade) -> Str {
 
 pub fn draw(described: Description, survey: Survey, handed_in: Report, grades: Grades) -> Text {
   var page = Page {}
-  area = page.add_photo("Graded: {described.title}", described, survey.picture)
+  area = picture.add_photo(edit page, "Graded: {described.title}", described, survey.picture)
   traced = answer_page.tracings(survey.answers, described, area)
   dots = handed_in.findings.map(finding => on_page(finding, described, area))
   boxes = place_tags(edit page, dots, traced.badge_places, area)
@@ -72,13 +73,8 @@ fn place_tags(edit page: Page, dots: [Dot], badges: [Dot], area: Area) -> List<A
   var boxes = List<Area>()
   for at in dots {
     if free.is_empty() {
-      room = picture.page_width - 2.0 * picture.margin
-      row = Area {
-        left: picture.margin,
-        top: page.bottom + tag_gap,
-        width: room,
-        height: tag_height,
-      }
+      room = page_width - 2.0 * margin
+      row = Area { left: margin, top: page.bottom + tag_gap, width: room, height: tag_height }
 
       free = slots_in(row, width)
       page.bottom = row.top + row.height
@@ -160,17 +156,12 @@ fn add_key(edit page: Page, described: Description) {
   )
 
   for grade in FindingGrade.all {
-    box = Area {
-      left: picture.margin,
-      top: page.bottom + 8.0,
-      width: tag_width(0),
-      height: tag_height,
-    }
+    box = Area { left: margin, top: page.bottom + 8.0, width: tag_width(0), height: tag_height }
 
     left = box.left + box.width + 10.0
-    room = picture.page_width - picture.margin - left
+    room = page_width - margin - left
     page.parts.push(tag("finding", grade, box))
-    page.parts.append(picture.wrapped_text(meaning_of(grade), left, box.top, room, key_size))
+    page.parts.append(wrapped_text(meaning_of(grade), left, box.top, room, key_size))
     page.bottom = box.top + box.height
   }
 }

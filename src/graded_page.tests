@@ -65,7 +65,7 @@ fn expect_findings_drawn(wall: Description, findings: [Finding]) {
     expect boxes.all(box => are_apart(box, square(at, 3.0)))
     expect boxes[..i].all(box => are_apart(box, boxes[i]))
     expect badges.all(badge => distance(badge, boxes[i]) > 12.5)
-    expect boxes[i].left + boxes[i].width < picture.page_width
+    expect boxes[i].left + boxes[i].width < page_width
     expect boxes[i].top + boxes[i].height < grades_top
   }
 }

@@ -1,45 +1,34 @@
-// Draws the practice picture as SVG. The answer sheet is drawn on top of the same page.
+// Draws the false-color photo that heads all three pages, and the practice page, which has only
+// that.
 import codec
 import markup
-import unicode
-import unicode/wrapping
 import ./camera { Frame }
 import ./description { Description }
+import ./page { Area, Page, margin }
 import ./palette { Scale }
 import ./png
 import ./rulers
 import ./sheet
 
-pub const page_width = 1130.0
-pub const margin = 28.0
-pub const text_size = 15.0
-pub const line_spacing = 1.4
-
 const photo_room = (940.0, 760.0)
 const shortest_scale_bar = 220.0
 
-// Where the wall is on the page.
-pub data Area { left: F64, top: F64, width: F64, height: F64 }
-
-// A page grows downward as things are added. `bottom` is where the next one goes.
-pub data Page { parts: List<Html> = [], bottom: F64 = margin }
-
 pub fn practice(described: Description, frame: Frame) -> Text {
   var page = Page {}
-  _ = page.add_photo(described.title, described, frame)
+  _ = add_photo(edit page, described.title, described, frame)
   page.svg()
 }
 
-// Adds a heading, the false-color picture, its rulers and its scale.
-pub fn Page.add_photo(edit self, heading: Str, described: Description, frame: Frame) -> Area {
-  @add_paragraph(heading, 24.0)
-  @add_paragraph(sheet.conditions(described))
+// Adds a heading, the false-color picture, its rulers and its scale. Returns where the wall is.
+pub fn add_photo(edit page: Page, heading: Str, described: Description, frame: Frame) -> Area {
+  page.add_paragraph(heading, 24.0)
+  page.add_paragraph(sheet.conditions(described))
 
   (width, height) = (F64(described.width_mm), F64(described.height_mm))
   zoom = min(photo_room.0 / width, photo_room.1 / height)
   area = Area {
     left: margin + rulers.room_left,
-    top: @bottom.round() + 16.0,
+    top: page.bottom.round() + 16.0,
     width: width * zoom,
     height: height * zoom,
   }
@@ -52,53 +41,13 @@ pub fn Page.add_photo(edit self, heading: Str, described: Description, frame: Fr
   }
 
   scale = described.camera.scale_c.map(ends => Scale.between(ends)) else Scale.fitting(frame)
-  @parts.push(pixels(frame, scale, area))
-  @parts.push(rulers.draw(described.width_mm, described.height_mm, area))
-  @parts.push(scale_bar(scale, bar))
+  page.parts.push(pixels(frame, scale, area))
+  page.parts.push(rulers.draw(described.width_mm, described.height_mm, area))
+  page.parts.push(scale_bar(scale, bar))
 
-  @bottom = area.top + max(bar.height, area.height + rulers.room_below) + 10.0
-  @add_paragraph("The wall is {described.width_mm} mm wide and {described.height_mm} mm high.")
+  page.bottom = area.top + max(bar.height, area.height + rulers.room_below) + 10.0
+  page.add_paragraph("The wall is {described.width_mm} mm wide and {described.height_mm} mm high.")
   area
-}
-
-pub fn Page.add_paragraph(edit self, text: Str, size: F64 = text_size) {
-  lines = wrapped_text(text, margin, @bottom, page_width - 2.0 * margin, size)
-  @bottom += F64(lines.size) * size * line_spacing
-  @parts.append(lines)
-}
-
-// Returns an element for each line. A word that's too long for a line is drawn smaller.
-pub fn wrapped_text(text: Str, x: F64, top: F64, width: F64, size: F64) -> List<Html> {
-  var lines = List<Html>()
-  for i, line in wrapping.at_spaces(text, width / size, width_in_ems) {
-    baseline = top + size * (1.0 + F64(i) * line_spacing)
-    fitted = min(size, width / width_in_ems(line)).to_fixed(1)
-    lines.push("<text x='{x}' y='{baseline.round()}' font-size='{fitted}'>{line}</text>\n")
-  }
-
-  lines
-}
-
-// The viewer chooses the font, so this errs on the wide side of Helvetica.
-fn width_in_ems(text: Str) -> F64 {
-  text.char_list().sum(char => match char {
-    'M' | 'W' | 'm' | '@' | '%' => 1.02
-    'w' | '&' | '+' | '<' | '=' | '>' | '~' => 0.78
-    _ if unicode.is_upper(char) => 0.78
-    else => 0.56 * F64(unicode.char_width(char))
-  })
-}
-
-pub fn Page.svg(self) -> Text {
-  height = (@bottom + margin).ceil()
-  svg: Html = """
-    <svg xmlns="http://www.w3.org/2000/svg" width="{page_width}" height="{height}"
-      viewBox="0 0 {page_width} {height}" font-family="Helvetica, Arial, sans-serif" fill="#1c1c24">
-    <rect width="100%" height="100%" fill="#fff"/>
-    {@parts}</svg>
-
-    """
-  svg.xml()
 }
 
 // The pixels are one image. As shapes of their own, the small ones would be blended with the page.

@@ -2,7 +2,7 @@
 // its own bottom left corner, whichever side it's seen from.
 import markup
 import ./description { Length }
-import ./picture { Area }
+import ./page { Area }
 
 // The room that they take, to the left of the picture and below it.
 pub const room_left = 44.0

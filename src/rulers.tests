@@ -1,5 +1,7 @@
 import ./camera { Frame }
 import ./description { Camera, Description, Side }
+import ./page { text_size }
+import ./picture
 import ./samples { between, number, photo_area }
 
 const frame = Frame { width: 1, height: 1, celsius: [20.0] }
@@ -83,7 +85,7 @@ fn expect_good_rulers(width_mm: Length, height_mm: Length, side: Side) {
   }
 
   caption = between(svg, "<text x='", "</text>").last() else panic("no caption")
-  expect number(between(caption, "y='", "'")[0]) - picture.text_size > across[0].baseline
+  expect number(between(caption, "y='", "'")[0]) - text_size > across[0].baseline
 }
 
 test "labels are round, true and apart, and nothing covers a pixel" (

@@ -3,7 +3,7 @@ import codec
 import colors { Color }
 import ./camera { Frame }
 import ./description { Cable, Degrees, Description, Feature, Gap, Layer, Pipe, Point, Stud }
-import ./picture { Area }
+import ./page { Area }
 import ./report { Finding }
 import ./survey { Answer, Effect, Survey, Verdict }
 import ./wall { Wall }

@@ -1,7 +1,7 @@
 import ./description { Feature, Pipe, Side, Stud }
 import ./grid { Grid }
 import ./page { page_width }
-import ./samples { Sketch, between, made_up_survey, number, photo_area }
+import ./samples { Sketch, UpTo12Sketches, between, made_up_survey, number, photo_area }
 import ./wall { Wall }
 
 fn surveyed(described: Description) -> Survey {
@@ -9,10 +9,8 @@ fn surveyed(described: Description) -> Survey {
   Survey(built, Grid(built))
 }
 
-type FewSketches = List<Sketch> where it.size <= 12
-
 test "both sheets have every feature exactly once, with its own verdict" (
-  drawn: FewSketches,
+  drawn: UpTo12Sketches,
   has_scale: Bool,
 ) {
   sketches = samples.buildable(drawn)
@@ -71,7 +69,7 @@ fn pointed_at(svg: Str, place: Dot) -> Dot {
 type WallWidth = Int where 200 <= it <= 20_000
 
 test "each feature is traced where it was described, with its own number on that line or joined to it" (
-  drawn: FewSketches,
+  drawn: UpTo12Sketches,
   width_mm: WallWidth,
   side: Side,
 ) {
@@ -102,7 +100,7 @@ test "each feature is traced where it was described, with its own number on that
 }
 
 test "just the noticeable features are solid and green, and the rest are dashed and white" (
-  drawn: FewSketches,
+  drawn: UpTo12Sketches,
   verdicts: [Verdict; 4],
   marks: [Bool; 3],
 ) {
@@ -255,7 +253,7 @@ test "two pipe stubs side by side in a wide wall both have their numbers showing
 }
 
 test "no number on the picture covers another, however small and close the features are" (
-  drawn: FewSketches,
+  drawn: UpTo12Sketches,
   width_mm: WallWidth,
   side: Side,
 ) {

@@ -1,9 +1,7 @@
-import ./samples { Sketch, between, finding, made_up_survey }
-
-type FewSketches = List<Sketch> where it.size <= 12
+import ./samples { Sketch, UpTo12Sketches, between, finding, made_up_survey }
 
 test "every feature and every finding is printed exactly once" (
-  drawn: FewSketches,
+  drawn: UpTo12Sketches,
   seen: List<Sketch>,
   marks: [Bool; 3],
 ) {

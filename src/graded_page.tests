@@ -1,9 +1,8 @@
 import html
 import ./description { Side }
-import ./samples { Sketch, between, finding, made_up_survey, number, photo_area }
+import ./samples { Sketch, UpTo12Sketches, between, finding, made_up_survey, number, photo_area }
 import ./survey { Verdict }
 
-type FewSketches = List<Sketch> where it.size <= 12
 type WallSize = Int where 200 <= it <= 20_000
 
 fn page_for(wall: Description, findings: [Finding], trainee: Str = "Kim") -> Text {
@@ -71,7 +70,7 @@ fn expect_findings_drawn(wall: Description, findings: [Finding]) {
 }
 
 test "each finding is drawn at its place, and joined to a tag that covers no number or dot" (
-  drawn: FewSketches,
+  drawn: UpTo12Sketches,
   seen: List<Sketch>,
   width_mm: WallSize,
   height_mm: WallSize,
@@ -91,7 +90,7 @@ test "that holds when there are more findings than the picture has room for" {
 }
 
 test "the picture is traced and numbered just as on the answer sheet" (
-  drawn: FewSketches,
+  drawn: UpTo12Sketches,
   side: Side,
 ) {
   var wall = samples.sketched_wall(samples.buildable(drawn))

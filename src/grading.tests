@@ -1,6 +1,6 @@
 import random
 import ./description { Side }
-import ./samples { Sketch, finding, made_up_survey }
+import ./samples { Sketch, UpTo6Sketches, finding, made_up_survey }
 import ./survey { Verdict }
 
 fn graded(wall: Description, findings: [Finding]) -> Grades {
@@ -122,11 +122,10 @@ fn score(grades: Grades) -> (Int, Int) {
   )
 }
 
-type FewSketches = List<Sketch> where it.size <= 6
 type Reach = Int where 0 <= it <= 150
 
 test "agrees with the model, and the findings' order doesn't change the score" (
-  drawn: FewSketches,
+  drawn: UpTo6Sketches,
   reach_mm: Reach,
   side: Side,
   seed: Int,

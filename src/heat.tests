@@ -1,7 +1,7 @@
 import math { pi }
 import ./description { Conductivity, Gap, Layer, Pipe, Point, Stud }
 import ./geometry { Spot }
-import ./samples { Sketch, winter_wall }
+import ./samples { Sketch, UpTo10Sketches, winter_wall }
 import ./wall { Wall }
 
 fn solved(described: Description) -> (Grid, Temperatures) {
@@ -241,10 +241,8 @@ fn plain_conductivity(here: [Feature], depth_mm: Int) -> F64 {
   if depth_mm < 12 { 0.25 } else if depth_mm < 72 { 0.04 } else { 0.13 }
 }
 
-type FewSketches = List<Sketch> where it.size <= 10
-
 test "every cell of a crowded wall is as hot as its water, or loses what it gains" (
-  sketches: FewSketches,
+  sketches: UpTo10Sketches,
 ) {
   described = Description { ..samples.sketched_wall(samples.buildable(sketches)), cell_mm: 60 }
   (cut, Temperatures { cells: celsius, .. }) = solved(described)
@@ -277,7 +275,7 @@ test "every cell of a crowded wall is as hot as its water, or loses what it gain
 
 // A sketched wall whose middle layer is of anything, with two steel studs that overlap.
 type SteelWall {
-  sketches: FewSketches,
+  sketches: UpTo10Sketches,
   material: materials.Material,
   thickness_mm: CavityDepth,
   conductivity: Conductivity?,

@@ -47,6 +47,11 @@ pub data Sketch { kind: Kind, x: Step, y: Step, depth: Step, is_lagged: Bool }
 pub type Kind = pipe | cable | stud | gap
 pub type Step = Int where 0 <= it <= 4
 
+// A test whose work grows quickly with the features takes one of these in place of a plain list.
+pub type UpTo6Sketches = List<Sketch> where it.size <= 6
+pub type UpTo10Sketches = List<Sketch> where it.size <= 10
+pub type UpTo12Sketches = List<Sketch> where it.size <= 12
+
 // A deeper pipe has room for thicker lagging.
 pub fn Sketch.lagging_mm(self) -> Int {
   if @is_lagged { 5 * @depth } else { 0 }

@@ -1,7 +1,6 @@
 // Draws the page that's handed back to a trainee: the traced picture with their findings on it,
 // and their grades.
 import markup
-import ./answer_page
 import ./description { Description }
 import ./grade_sheet
 import ./grading { FindingGrade, Grades }
@@ -9,6 +8,7 @@ import ./page { Area, Dot, Page, margin, page_width, wrapped_text }
 import ./picture
 import ./report { Finding, Report }
 import ./survey { Survey }
+import ./tracing
 
 const dot_radius = 2.5
 const tag_height = 18.0
@@ -35,8 +35,8 @@ table meaning_of(grade: FindingGrade) -> Str {
 pub fn draw(described: Description, survey: Survey, handed_in: Report, grades: Grades) -> Text {
   var page = Page {}
   area = picture.add_photo(edit page, "Graded: {described.title}", described, survey.picture)
-  traced = answer_page.tracings(survey.answers, described, area)
-  dots = handed_in.findings.map(finding => on_page(finding, described, area))
+  traced = tracing.draw(survey.answers, described, area)
+  dots = handed_in.findings.map(finding => picture.on_page(finding.at_mm, described, area))
   boxes = place_tags(edit page, dots, traced.badge_places, area)
 
   // No line crosses a number, and nothing hides a finding's place.
@@ -53,21 +53,13 @@ pub fn draw(described: Description, survey: Survey, handed_in: Report, grades: G
   page.svg()
 }
 
-// A place was read off the rulers, so unlike a feature's it's never mirrored.
-fn on_page(finding: Finding, described: Description, area: Area) -> Dot {
-  Dot {
-    x: area.left + area.width * F64(finding.at_mm.0) / F64(described.width_mm),
-    y: area.top + area.height * (1.0 - F64(finding.at_mm.1) / F64(described.height_mm)),
-  }
-}
-
 // Gives each dot the nearest free slot on the picture that covers no dot or badge. Once those run
 // out, the tags go in rows at the foot of the page.
 fn place_tags(edit page: Page, dots: [Dot], badges: [Dot], area: Area) -> List<Area> {
   width = tag_width("{dots.size}".size)
   var free = slots_in(area, width).filter(slot => {
     dots.all(at => distance(at, slot) >= dot_radius + 2.0 * tag_gap)
-      and badges.all(at => distance(at, slot) >= answer_page.badge_radius + tag_gap)
+      and badges.all(at => distance(at, slot) >= tracing.badge_radius + tag_gap)
   })
 
   var boxes = List<Area>()

@@ -1,6 +1,9 @@
 import html
+import ./answer_page
 import ./description { Side }
-import ./samples { Sketch, UpTo12Sketches, between, finding, made_up_survey, number, photo_area }
+import ./samples {
+  Sketch, UpTo12Sketches, between, dot, finding, made_up_survey, number, photo_area,
+}
 import ./survey { Verdict }
 
 type WallSize = Int where 200 <= it <= 20_000
@@ -8,11 +11,6 @@ type WallSize = Int where 200 <= it <= 20_000
 fn page_for(wall: Description, findings: [Finding], trainee: Str = "Kim") -> Text {
   found = made_up_survey(wall, Verdict.all)
   draw(wall, found, Report { trainee, findings }, Grades(wall, found.answers, findings))
-}
-
-fn dot(text: Str) -> Dot {
-  (x, y) = text.cut(' ')
-  Dot { x: number(x), y: number(y else "") }
 }
 
 fn tags_in(svg: Str) -> List<Text> { between(svg, `<g class="tag"`, "</g>") }

@@ -4,7 +4,7 @@ import codec
 import markup
 import ./camera { Frame }
 import ./description { Description }
-import ./page { Area, Page, margin }
+import ./page { Area, Dot, Page, margin }
 import ./palette { Scale }
 import ./png
 import ./rulers
@@ -48,6 +48,14 @@ pub fn add_photo(edit page: Page, heading: Str, described: Description, frame: F
   page.bottom = area.top + max(bar.height, area.height + rulers.room_below) + 10.0
   page.add_paragraph("The wall is {described.width_mm} mm wide and {described.height_mm} mm high.")
   area
+}
+
+// Finds a place that's read off the rulers, on a photo that's drawn in `area`.
+pub fn on_page(at_mm: (Int, Int), described: Description, area: Area) -> Dot {
+  Dot {
+    x: area.left + area.width * F64(at_mm.0) / F64(described.width_mm),
+    y: area.top + area.height * (1.0 - F64(at_mm.1) / F64(described.height_mm)),
+  }
 }
 
 // The pixels are one image. As shapes of their own, the small ones would be blended with the page.

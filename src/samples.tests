@@ -3,7 +3,8 @@ import codec
 import colors { Color }
 import ./camera { Frame }
 import ./description { Cable, Degrees, Description, Feature, Gap, Layer, Pipe, Point, Stud }
-import ./page { Area }
+import ./grid { Grid }
+import ./page { Area, Dot }
 import ./report { Finding }
 import ./survey { Answer, Effect, Survey, Verdict }
 import ./wall { Wall }
@@ -97,6 +98,11 @@ pub fn buildable(sketches: [Sketch]) -> List<Sketch> {
   kept
 }
 
+pub fn surveyed(described: Description) -> Survey {
+  built = Wall(described)
+  Survey(built, Grid(built))
+}
+
 // A survey with made-up answers, which all differ, so that a mix-up between two of them shows.
 pub fn made_up_survey(
   described: Description,
@@ -127,6 +133,11 @@ pub fn between(text: Str, open: Str, close: Str) -> List<Text> {
 }
 
 pub fn number(text: Str) -> F64 { text.to_float() else panic("not a number: {text}") }
+
+pub fn dot(text: Str, separator: Str = " ") -> Dot {
+  (x, y) = text.cut_text(separator)
+  Dot { x: number(x), y: number(y else "") }
+}
 
 // Reads where the photo is from the page itself.
 pub fn photo_area(svg: Str) -> Area {

@@ -1,11 +1,6 @@
 import ./description { Cable, Camera, Description, Feature, Gap, ScaleEnds, Side, Stud, Tenths }
 import ./picture
-import ./samples { Sketch, winter_wall }
-
-fn surveyed(described: Description) -> Survey {
-  built = Wall(described)
-  Survey(built, Grid(built))
-}
+import ./samples { Sketch, surveyed, winter_wall }
 
 fn seen_by(settings: Camera, features: [Feature]) -> Survey {
   surveyed(Description { ..winter_wall(features), camera: Camera { ..settings, pixels: 20 } })

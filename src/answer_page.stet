@@ -9,16 +9,17 @@ import ./tracing { badge, badge_radius }
 
 const row_padding = 6.0
 
-// Together these fill the page between its margins. A lagged pipe takes more room to describe.
-table column_width(column: Column, has_lagging: Bool) -> F64 {
-  :number                    | _     => 38.0
-  :feature                   | false => 370.0
-  :feature                   | true  => 260.0
-  :what                      | false => 274.0
-  :what                      | true  => 384.0
-  :on_surface or :after_blur | _     => 100.0
-  :verdict                   | _     => 192.0
+// Together these fill the page between its margins.
+table usual_width(column: Column) -> F64 {
+  :number                    => 38.0
+  :feature                   => 370.0
+  :what                      => 274.0
+  :on_surface or :after_blur => 100.0
+  :verdict                   => 192.0
 }
+
+// A lagged pipe takes this much more room to describe, which the features' names give up.
+const room_for_lagging = 110.0
 
 pub fn draw(described: Description, survey: Survey) -> Text {
   var page = Page {}
@@ -41,13 +42,23 @@ pub fn draw(described: Description, survey: Survey) -> Text {
   page.svg()
 }
 
+fn column_widths(answers: [Answer]) -> List<F64> {
+  var widths = Column.all.map(column => usual_width(column))
+  if answers.any(answer => answer.placed.feature is :pipe(pipe) and pipe.lagging_mm > 0) {
+    widths[Int(Column.what)] += room_for_lagging
+    widths[Int(Column.feature)] -= room_for_lagging
+  }
+
+  widths
+}
+
 fn add_table(edit page: Page, answers: [Answer]) {
-  has_lagging = answers.any(answer => answer.placed.feature is :pipe(pipe) and pipe.lagging_mm > 0)
-  add_row(edit page, "bold", has_lagging, column => column.heading)
+  widths = column_widths(answers)
+  add_row(edit page, "bold", widths, column => column.heading)
   for index, answer in answers {
     place = Dot { x: margin + badge_radius, y: page.bottom + badge_radius + 4.0 }
     page.parts.push(badge(index, answer, place))
-    add_row(edit page, "normal", has_lagging, column => if column == :number {
+    add_row(edit page, "normal", widths, column => if column == :number {
       ""
     } else {
       sheet.cell(column, index, answer)
@@ -55,10 +66,10 @@ fn add_table(edit page: Page, answers: [Answer]) {
   }
 }
 
-fn add_row(edit page: Page, weight: Str, has_lagging: Bool, text_in: fn(Column) -> Text) {
+fn add_row(edit page: Page, weight: Str, widths: [F64], text_in: fn(Column) -> Text) {
   var texts = List<Html>(), x = margin, line_count = 1
   for column in Column.all {
-    width = column_width(column, has_lagging)
+    width = widths[Int(column)]
     lines =
       wrapped_text(text_in(column), x, page.bottom + row_padding, width - row_padding, text_size)
     line_count = max(line_count, lines.size)

@@ -1,6 +1,7 @@
 import ./description { Feature, Stud }
 import ./page { page_width }
-import ./samples { UpTo12Sketches, between, dot, made_up_survey, number, surveyed }
+import ./read_back { between, dot, number }
+import ./samples { UpTo12Sketches, made_up_survey, surveyed }
 import ./survey { Verdict }
 
 test "both sheets have every feature exactly once, with its own verdict" (

@@ -1,4 +1,5 @@
-import ./samples { Sketch, UpTo12Sketches, between, finding, made_up_survey }
+import ./read_back { between }
+import ./samples { Sketch, UpTo12Sketches, finding, made_up_survey }
 
 test "every feature and every finding is printed exactly once" (
   drawn: UpTo12Sketches,

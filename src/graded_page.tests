@@ -1,9 +1,8 @@
 import html
 import ./answer_page
 import ./description { Side }
-import ./samples {
-  Sketch, UpTo12Sketches, between, dot, finding, made_up_survey, number, photo_area,
-}
+import ./read_back { between, dot, number, photo_area }
+import ./samples { Sketch, UpTo12Sketches, finding, made_up_survey }
 import ./survey { Verdict }
 
 type WallSize = Int where 200 <= it <= 20_000

@@ -1,5 +1,5 @@
 import html
-import ./samples { between }
+import ./read_back { between }
 
 test "text wraps at spaces, and a long word shrinks to fit" {
   lines = wrapped_text("one two {"x".repeat(20)}", 0.0, 0.0, 56.0, 10.0)

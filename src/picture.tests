@@ -1,11 +1,12 @@
 import ./description { Side }
-import ./samples { Sketch, between }
+import ./read_back { between, photo_rows }
+import ./samples { Sketch }
 
 const frame = Frame { width: 2, height: 2, celsius: [10.0, 30.0, 10.0, 10.0] }
 
 fn shades_in(svg: Str) -> List<List<Int>> {
   colors = List.filled_by(256, shade => palette.color(shade))
-  samples.photo_rows(svg).map(row => row.map(color => colors.find(color) else panic("no shade")))
+  photo_rows(svg).map(row => row.map(color => colors.find(color) else panic("no shade")))
 }
 
 test "each pixel is drawn once, in its temperature's color" {

@@ -1,6 +1,6 @@
 import codec
 import colors
-import ./samples
+import ./read_back { png_rows }
 
 // Python's zlib made the expected file's data and checksums.
 test "a small picture is written byte for byte as PNG says" {
@@ -18,7 +18,7 @@ test "every pixel is read back, whether or not its rows fill the last block" {
   height = each(1, 256, 257, 258, 514)
   pixels = List.filled_by(254 * height, at => u8(at % 251))
   palette = List.filled_by(251, i => colors.rgb(u8(i), 7, u8(255 - i)))
-  rows = samples.png_rows(encode(254, pixels, palette))
+  rows = png_rows(encode(254, pixels, palette))
   expect rows.size == height
   for at, pixel in pixels { expect rows[at / 254][at % 254] == palette[pixel] }
 }

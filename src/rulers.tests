@@ -2,7 +2,8 @@ import ./camera { Frame }
 import ./description { Camera, Description, Side }
 import ./page { text_size }
 import ./picture
-import ./samples { between, number, photo_area }
+import ./read_back { between, number, photo_area }
+import ./samples
 
 const frame = Frame { width: 1, height: 1, celsius: [20.0] }
 

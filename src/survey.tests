@@ -1,5 +1,6 @@
 import ./description { Cable, Camera, Description, Feature, Gap, ScaleEnds, Side, Stud, Tenths }
 import ./picture
+import ./read_back { photo_rows }
 import ./samples { Sketch, surveyed, winter_wall }
 
 fn seen_by(settings: Camera, features: [Feature]) -> Survey {
@@ -215,7 +216,7 @@ test "with no noise, an even wall is all one color, whatever its temperatures an
     described.camera.scale_c = (Tenths.units(10 * inside_c - 1), Tenths.units(10 * inside_c + 1))
   }
 
-  rows = samples.photo_rows(picture.practice(described, surveyed(described).picture))
+  rows = photo_rows(picture.practice(described, surveyed(described).picture))
   expect rows.all(row => row.all(color => color == rows[0][0]))
 }
 

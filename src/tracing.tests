@@ -1,9 +1,8 @@
 // Most of these read the tracing back from an answer sheet.
 import ./answer_page
 import ./description { Pipe, Side }
-import ./samples {
-  Sketch, UpTo12Sketches, between, dot, made_up_survey, number, photo_area, surveyed,
-}
+import ./read_back { between, dot, number, photo_area }
+import ./samples { Sketch, UpTo12Sketches, made_up_survey, surveyed }
 
 // A sketch's route, or its corners, in millimeters.
 fn line_of(sketch: Sketch) -> List<(Int, Int)> {

@@ -8,7 +8,7 @@ import ../grid { Grid }
 import ../heat
 import ../main { grade_hall, hall_answers, pages, refused, with_wall }
 import ../picture
-import ../samples
+import ../read_back { between }
 import ../wall { Wall }
 import ./inputs { WallFile, hall, report_of }
 
@@ -25,7 +25,7 @@ test "saves the picture and the answer sheet, and prints the answers" with scena
 // The pixels and their scale, as a page has them.
 fn photo_in(file: Str) -> Text {
   svg = read_file(file) else panic("{file} wasn't saved")
-  samples.between(svg, "<svg x=", "The wall is")[0]
+  between(svg, "<svg x=", "The wall is")[0]
 }
 
 test "both pages show one picture, which has the camera's noise just once" with scenarios {

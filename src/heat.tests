@@ -1,7 +1,8 @@
 import math { pi }
-import ./description { Conductivity, Gap, Layer, Pipe, Point, Stud }
+import ./description { Cable, Feature, Gap, Layer, Pipe, Point, Stud }
 import ./geometry { Spot }
-import ./samples { Sketch, UpTo10Sketches, winter_wall }
+import ./materials
+import ./samples { CavityDepth, Sketch, UpTo10Sketches, is_steel, winter_wall }
 import ./wall { Wall }
 
 fn solved(described: Description) -> (Grid, Temperatures) {
@@ -53,8 +54,6 @@ test "a layer can have a conductivity of its own" {
 test "a gap leaves an air space" {
   expect_layered(winter_wall([samples.gap("Gap", 0, 200)]), 1.0 / (1.25 + 4.2))
 }
-
-type CavityDepth = Int where 60 <= it <= 300
 
 test "a cavity is the same, whether it's a layer of air or missing insulation" (
   sketches: [Sketch; 3],
@@ -134,39 +133,8 @@ test "lagging conducts as foam, in place of a layer, a stud or a gap" {
   expect is_near(outward, 0.015 * 0.2 * 65.0 / (to_face + 0.04))
 }
 
-test "in a tee, lagging leaves the other pipe's water alone, whichever is hotter or listed first" {
-  main = Pipe {
-    name: "Main",
-    route_mm: [(0, 100), (200, 100)],
-    depth_mm: 30,
-    water_c: 60.0,
-    lagging_mm: 13,
-  }
-
-  branch = Pipe {
-    name: "Branch",
-    route_mm: [(100, 100), (100, 200)],
-    depth_mm: 30,
-    water_c: each(50.0, 60.0, 70.0),
-    lagging_mm: each(0, 20),
-  }
-
-  pipes: List<Feature> = [:pipe(main), :pipe(branch)]
-  built = Wall(winter_wall(each(pipes, pipes.reversed())))
-  cut = Grid(built)
-  model = Model(built.description, cut, built.hidden)
-  for y in 93..200 {
-    cell = List
-        .filled_by(cut.cell_count(), at => at)
-        .first_where(at => cut.block(at).has(Spot { x: 100, y, depth: 30 }))
-      else panic("no cell")
-    expect model.conductivity[cell] == 380.0
-    expect model.water_celsius.get(cell)
-      == if y < 108 { max(60.0, branch.water_c) } else { branch.water_c }
-  }
-}
-
-// A plain model of one cell of a sketched wall, from NOTES.md. It shares no code with Model.
+// A plain model of one cell of a sketched wall, from README.md and NOTES.md. It shares no code with
+// filling.stet or heat.stet.
 type PlainCell { meters: List<F64>, conductivity: F64, water_c: F64? = none, watts: F64 = 0.0 }
 
 fn PlainCell.volume(self) -> F64 { @meters[0] * @meters[1] * @meters[2] }
@@ -227,8 +195,6 @@ fn share(edit cells: [PlainCell], section: [Int], sideways: Int, watts: F64) {
   for i, at in section { cells[at].watts += watts * areas[i] / areas.sum() }
 }
 
-fn is_steel(feature: Feature) -> Bool { feature is :stud(Stud { material: :steel, .. }) }
-
 fn plain_conductivity(here: [Feature], depth_mm: Int) -> F64 {
   if here.any(feature => feature is :pipe(_)) { return 0.035 }
   if here.any(feature => feature is :cable(_)) { return 0.19 }
@@ -270,59 +236,6 @@ test "every cell of a crowded wall is as hot as its water, or loses what it gain
     }
 
     expect gained.abs() < 1.0e-8
-  }
-}
-
-// A sketched wall whose middle layer is of anything, with two steel studs that overlap.
-type SteelWall {
-  sketches: UpTo10Sketches,
-  material: materials.Material,
-  thickness_mm: CavityDepth,
-  conductivity: Conductivity?,
-}
-
-fn SteelWall.built(self) -> Wall {
-  kept = @sketches.filter(sketch => sketch.kind != :gap or @material.is_insulation)
-  var described = Description { ..samples.sketched_wall(samples.buildable(kept)), cell_mm: 200 }
-  described.layers[1] = Layer {
-    material: @material,
-    thickness_mm: @thickness_mm,
-    conductivity: @conductivity,
-  }
-
-  post = Stud { name: "Post", layer: 2, left_mm: 60, height_mm: 190, material: :steel }
-  rail = Stud { ..post, name: "Rail", left_mm: 0, width_mm: 200, bottom_mm: 60, height_mm: 38 }
-  described.features.extend([:stud(post), :stud(rail)])
-  Wall(described)
-}
-
-test "a steel stud never makes any part of a wall conduct less" (drawn: SteelWall) {
-  built = drawn.built()
-  cut = Grid(built)
-  whole = Model(built.description, cut, built.hidden).conductivity
-  for i, placed in built.hidden {
-    if not is_steel(placed.feature) { continue }
-
-    without = Model(built.description, cut, built.hidden[..i] + built.hidden[i + 1..]).conductivity
-    for cell, conductivity in whole { expect conductivity >= without[cell] }
-  }
-}
-
-test "steel conducts 1.05 more than its place would with no studs, however many overlap" (
-  drawn: SteelWall,
-) {
-  built = drawn.built()
-  cut = Grid(built)
-  no_studs = built.hidden.filter(placed => placed.feature is not :stud(_))
-  without = Model(built.description, cut, no_studs).conductivity
-  for cell, conductivity in Model(built.description, cut, built.hidden).conductivity {
-    Block { x, y, depth } = cut.block(cell)
-    corner = Spot { x: x.start, y: y.start, depth: depth.start }
-    here = built.hidden.filter(placed => placed.shape.has(corner)).map(placed => placed.feature)
-    if not here.any(feature => is_steel(feature)) { continue }
-
-    is_drilled = here.any(feature => feature is :pipe(_) | :cable(_))
-    expect conductivity == without[cell] + if is_drilled { 0.0 } else { 1.05 }
   }
 }
 

@@ -40,6 +40,11 @@ pub fn cable(name: Str, y: Int, depth_mm: Int, amps: F64 = 16.0) -> Feature {
   :cable(Cable { name, route_mm: [(0, y), (200, y)], depth_mm, amps })
 }
 
+pub fn is_steel(feature: Feature) -> Bool { feature is :stud(Stud { material: :steel, .. }) }
+
+// A thickness to generate for a wall's middle layer.
+pub type CavityDepth = Int where 60 <= it <= 300
+
 // A feature to generate. There are few places for it, so that features often meet.
 pub data Sketch { kind: Kind, x: Step, y: Step, depth: Step, is_lagged: Bool }
 pub type Kind = pipe | cable | stud | gap

@@ -1,17 +1,15 @@
 // Decides what fills each cell of the grid: how well it conducts, and any water or current in it.
-import ./description { Cable, Description, Feature, Layer }
+import ./description { Cable, Description, Feature, Layer, Stud }
 import ./geometry { Block, Shape, Span, meters }
 import ./grid { Grid }
 import ./materials
 import ./wall { Placed }
 
+// Each field is indexed by a cell's number.
 pub type Filling {
-  described: read Description,
-  grid: read Grid,
-  pub readonly conductivity: List<F64> = [],
-  steel_cells: Set<Int> = Set(),
-  pub readonly cable_watts: Map<Int, F64> = Map(),
-  pub readonly water_celsius: Map<Int, F64> = Map(),
+  pub readonly conductivity: List<F64>,
+  pub readonly cable_watts: Map<Int, F64>,
+  pub readonly water_celsius: Map<Int, F64>,
 }
 
 pub fn Filling.new(described: Description, grid: Grid, present: [Placed]) -> Filling {
@@ -32,37 +30,12 @@ pub fn Filling.new(described: Description, grid: Grid, present: [Placed]) -> Fil
   }
 
   // Lagging never displaces water, and displaces all else, whatever the order of the features.
-  claim result.has_pipes_in_place(present)
+  claim result.has_pipes_in_place(grid, present)
 
-  var filling = Filling { described, grid }
-  depths = described.layer_depths()
-  for slice in grid.slices {
-    layer = described.layers[depths.partition_point(depth => depth.end <= slice.start)]
-    filling.conductivity.grow_by(grid.slice_size(), conductivity_of(layer))
-  }
-
-  in_order = present.sorted_by(placed => precedence(placed.feature))
-  for at, placed in in_order {
-    invariant every cell: Int {
-      filling.water_celsius.has(cell) == has_water(grid, in_order[..at], cell)
-    }
-
-    invariant every cell: Int {
-      filling.cable_watts.has(cell) == has_cable(grid, in_order[..at], cell)
-    }
-
-    invariant filling.has_pipes_in_place(in_order[..at])
-
-    filling.install(placed)
-  }
-
-  filling
-}
-
-fn conductivity_of(layer: Layer) -> F64 {
-  layer.conductivity else match layer.material {
-    :air => materials.air_space_conductivity(meters(layer.thickness_mm))
-    else => layer.material.conductivity
+  Filling {
+    conductivity: conductivities(described, grid, present),
+    cable_watts: cable_heat(grid, present),
+    water_celsius: water_temperatures(grid, present),
   }
 }
 
@@ -78,126 +51,166 @@ spec fn has_pipe(grid: Grid, present: [Placed], cell: Int) -> Bool {
   }
 }
 
-// A cell with water conducts as copper, and any other cell of a pipe as foam.
-spec fn Filling.has_pipes_in_place(self, present: [Placed]) -> Bool {
-  every cell, conductivity in @conductivity {
-    if has_pipe(@grid, present, cell) {
-      conductivity == if @water_celsius.has(cell) { 380.0 } else { 0.035 }
-    }
-  }
-}
-
 spec fn has_cable(grid: Grid, present: [Placed], cell: Int) -> Bool {
   any placed in present {
     placed.feature is :cable(_) and grid.is_cell_of(cell, placed.shape)
   }
 }
 
-// Features go in from the least to the greatest, in whatever order they were listed. So a stud
-// stands in a gap, and a pipe with its lagging, or a cable, is drilled through both. Steel comes
-// before wood, so that it adds to the gap or the layer, and wood only fills what it leaves.
-fn precedence(feature: Feature) -> (Int, F64) {
+// A cell with water conducts as copper, and any other cell of a pipe as foam.
+spec fn Filling.has_pipes_in_place(self, grid: Grid, present: [Placed]) -> Bool {
+  every cell, conductivity in @conductivity {
+    if has_pipe(grid, present, cell) { conductivity == copper_or_foam(@water_celsius.has(cell)) }
+  }
+}
+
+// These two numbers repeat materials.stet's on purpose. If the claims used its constants, a slip
+// there would change them along with the code, and they would still be proved.
+spec fn copper_or_foam(is_wet: Bool) -> F64 {
+  if is_wet { 380.0 } else { 0.035 }
+}
+
+// Everything that was put in one cell, before any of it displaces the rest.
+data Contents {
+  has_water: Bool = false,
+  has_pipe: Bool = false,  // Either its water or its lagging.
+  has_cable: Bool = false,
+  has_steel: Bool = false,
+  has_wood: Bool = false,
+  has_gap: Bool = false,
+}
+
+// What displaces what: each of these displaces all that come after it.
+fn Contents.conductivity(self, layer: Layer) -> F64 {
+  if @has_water { return materials.pipe_conductivity }
+  if @has_pipe { return materials.lagging_conductivity }
+  if @has_cable { return materials.cable_conductivity }
+  if @has_steel {
+    return materials.steel_stud_conductivity(@gap_or_layer(layer))
+  }
+
+  if @has_wood { return materials.wood_stud_conductivity }
+  @gap_or_layer(layer)
+}
+
+// The cell's conductivity if it had no stud, pipe or cable.
+fn Contents.gap_or_layer(self, layer: Layer) -> F64 {
+  air_space = materials.air_space_conductivity(meters(layer.thickness_mm))
+  if @has_gap { return air_space }
+
+  layer.conductivity else match layer.material {
+    :air => air_space
+    else => layer.material.conductivity
+  }
+}
+
+fn conductivities(described: Description, grid: Grid, present: [Placed]) -> List<F64> {
+  claim every cell, conductivity in result {
+    if has_pipe(grid, present, cell) {
+      conductivity == copper_or_foam(has_water(grid, present, cell))
+    }
+  }
+
+  depths = described.layer_depths()
+  layer_of_slice =
+    grid.slices.map(slice => depths.partition_point(depth => depth.end <= slice.start))
+  contents = contents_of_cells(grid, present)
+  List.filled_by(contents.size, cell => {
+    layer = described.layers[layer_of_slice[cell / grid.slice_size()]]
+    contents[cell].conductivity(layer)
+  })
+}
+
+fn contents_of_cells(grid: Grid, present: [Placed]) -> List<Contents> {
+  claim every cell, here in result {
+    here.has_pipe == has_pipe(grid, present, cell)
+      and here.has_water == has_water(grid, present, cell)
+  }
+
+  var contents = List.filled(grid.cell_count(), Contents {})
+  for placed in present { put_in(edit contents, grid, placed) }
+  contents
+}
+
+fn put_in(edit contents: [Contents], grid: Grid, placed: Placed) {
+  spec is_pipe = placed.feature is :pipe(_)
+  claim every cell, here in contents {
+    before = (old contents)[cell]
+    here.has_pipe == (before.has_pipe or (is_pipe and grid.is_cell_of(cell, placed.shape)))
+      and here.has_water == (before.has_water or (is_pipe and grid.is_cell_of(cell, placed.bare)))
+  }
+
+  for cell in grid.cells_in(placed.shape) { contents[cell].add(placed.feature) }
+  if placed.feature is :pipe(_) {
+    for cell in grid.cells_in(placed.bare) { contents[cell].has_water = true }
+  }
+}
+
+fn Contents.add(edit self, feature: Feature) {
   match feature {
-    :gap(_) => (0, 0.0)
-    :stud(stud) => (1, if stud.material == :steel { 0.0 } else { 1.0 })
-    :cable(_) => (2, 0.0)
-    :pipe(pipe) => (3, pipe.water_c)
+    :pipe(_) => @has_pipe = true
+    :cable(_) => @has_cable = true
+    :stud(Stud { material: :steel, .. }) => @has_steel = true
+    :stud(Stud { material: :wood, .. }) => @has_wood = true
+    :gap(_) => @has_gap = true
   }
 }
 
-fn Filling.install(edit self, placed: Placed) {
-  claim identical(@grid, old @grid)
-  claim every cell: Int {
-    @water_celsius.has(cell)
-      == ((old @water_celsius).has(cell)
-        or (placed.feature is :pipe(_) and @grid.is_cell_of(cell, placed.bare)))
+type Water { celsius: F64, shape: Shape }
+
+// Where pipes meet, the hottest water goes in last, and so displaces the rest.
+fn water_temperatures(grid: Grid, present: [Placed]) -> Map<Int, F64> {
+  claim every cell: Int { result.has(cell) == has_water(grid, present, cell) }
+
+  waters = waters_in(present).sorted_by(water => water.celsius)
+  var celsius = Map<Int, F64>()
+  for water in waters {
+    for cell in grid.cells_in(water.shape) { celsius[cell] = water.celsius }
   }
 
-  claim every cell: Int {
-    @cable_watts.has(cell)
-      == ((old @cable_watts).has(cell)
-        or (placed.feature is :cable(_) and @grid.is_cell_of(cell, placed.shape)))
+  prove every cell: Int {
+    celsius.has(cell) == any water in waters { grid.is_cell_of(cell, water.shape) }
   }
 
-  claim @conductivity.size == (old @conductivity).size
-  claim every cell, conductivity in @conductivity {
-    if placed.feature is :pipe(_) and @grid.is_cell_of(cell, placed.bare) {
-      conductivity == 380.0
-    } else if @water_celsius.has(cell) or not @grid.is_cell_of(cell, placed.shape) {
-      identical(conductivity, (old @conductivity)[cell])
-    } else if placed.feature is :pipe(_) {
-      conductivity == 0.035
-    }
-  }
-
-  cells = @grid.cells_in(placed.shape)
-  match placed.feature {
-    :gap(gap) => {
-      depth = meters(@described.layers[gap.layer - 1].thickness_mm)
-      @fill_dry(cells, materials.air_space_conductivity(depth))
-    }
-    :stud(stud) => match stud.material {
-      :steel => @add_steel(cells)
-      :wood =>
-        @fill_dry(cells.filter(cell => not @steel_cells.has(cell)), stud.material.conductivity)
-    }
-    :cable(cable) => {
-      @fill_dry(cells, materials.cable_conductivity)
-      for cell in cells {
-        @cable_watts.get_or_insert(cell, 0.0) += watts_in(@grid.block(cell), cable, placed.shape)
-      }
-    }
-    :pipe(pipe) => {
-      @fill_dry(cells, materials.lagging_conductivity)
-      @fill_with_water(@grid.cells_in(placed.bare), pipe.water_c)
-    }
-  }
+  celsius
 }
 
-// Steel passes heat alongside what's already in a cell. Where two studs overlap, it counts once.
-fn Filling.add_steel(edit self, cells: [Int]) {
-  claim @conductivity.size == (old @conductivity).size
-  claim every cell, now in @conductivity {
-    if @water_celsius.has(cell) or not cells.has(cell) { identical(now, (old @conductivity)[cell]) }
-  }
-
-  for cell in cells {
-    if not @water_celsius.has(cell) and @steel_cells.add(cell) {
-      @conductivity[cell] += materials.Framing.steel.conductivity
+fn waters_in(present: [Placed]) -> List<Water> {
+  claim every water in result {
+    any placed in present {
+      placed.feature is :pipe(_) and identical(water.shape, placed.bare)
     }
   }
+
+  claim every placed in present {
+    if placed.feature is :pipe(_) {
+      any water in result { identical(water.shape, placed.bare) }
+    }
+  }
+
+  var waters = List<Water>()
+  for placed in present {
+    if placed.feature is :pipe(pipe) {
+      waters.push(Water { celsius: pipe.water_c, shape: placed.bare })
+    }
+  }
+
+  waters
 }
 
-// Nothing that's solid displaces water.
-fn Filling.fill_dry(edit self, cells: [Int], conductivity: F64) {
-  claim @conductivity.size == (old @conductivity).size
-  claim every cell, now in @conductivity {
-    is_filled = cells.has(cell) and not @water_celsius.has(cell)
-    identical(now, if is_filled { conductivity } else { (old @conductivity)[cell] })
+// Where cables meet, their heat adds up.
+fn cable_heat(grid: Grid, present: [Placed]) -> Map<Int, F64> {
+  claim every cell: Int { result.has(cell) == has_cable(grid, present, cell) }
+
+  var watts = Map<Int, F64>()
+  for placed in present {
+    :cable(cable) = placed.feature else continue
+    for cell in grid.cells_in(placed.shape) {
+      watts.get_or_insert(cell, 0.0) += watts_in(grid.block(cell), cable, placed.shape)
+    }
   }
 
-  for cell in cells {
-    if not @water_celsius.has(cell) { @conductivity[cell] = conductivity }
-  }
-}
-
-fn Filling.fill_with_water(edit self, cells: [Int], celsius: F64) {
-  claim every cell: Int {
-    @water_celsius.has(cell) == ((old @water_celsius).has(cell) or cells.has(cell))
-  }
-
-  claim @conductivity.size == (old @conductivity).size
-  claim every cell, now in @conductivity {
-    identical(
-      now,
-      if cells.has(cell) { materials.pipe_conductivity } else { (old @conductivity)[cell] },
-    )
-  }
-
-  for cell in cells {
-    @conductivity[cell] = materials.pipe_conductivity
-    @water_celsius[cell] = celsius
-  }
+  watts
 }
 
 // Each leg gives off its heat evenly between its two points, so a cell that two legs pass through

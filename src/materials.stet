@@ -19,12 +19,13 @@ pub table Material | conductivity: F64 | is_insulation: Bool {
   polyurethane     | 0.025             | true
 }
 
-// A steel stud is a thin channel, so its number is added to that of whatever it stands in. It's
-// what a 0.8 mm web passes, spread over a stud that's 38 mm wide.
-pub table Framing | conductivity: F64 {
-  wood            | 0.13
-  steel           | 1.05
-}
+pub type Framing = wood | steel
+
+pub const wood_stud_conductivity = 0.13
+
+// A steel stud is a thin channel, so it passes heat alongside whatever it stands in. It adds what a
+// 0.8 mm web passes, spread over a stud that's 38 mm wide.
+pub fn steel_stud_conductivity(surrounding: F64) -> F64 { surrounding + 1.05 }
 
 pub const pipe_conductivity = 380.0     // Copper.
 pub const lagging_conductivity = 0.035  // Foam.

@@ -30,10 +30,10 @@ test "the insulations are the five that README.md lists" {
 }
 
 test "a wooden stud is wood, and a steel one passes what its web does" {
-  expect Framing.wood.conductivity == Material.wood.conductivity
+  expect wood_stud_conductivity == Material.wood.conductivity
 
   (steel, web_mm, stud_mm) = (50.0, 0.8, 38.0)
-  expect (Framing.steel.conductivity - steel * web_mm / stud_mm).abs() < 0.01
+  expect (steel_stud_conductivity(0.0) - steel * web_mm / stud_mm).abs() < 0.01
 }
 
 test "a cable's heat goes with the square of its current, and falls with a thicker wire" {

@@ -2,7 +2,7 @@ import ./description { Feature, Stud }
 import ./page { page_width }
 import ./read_back { between, dot, number }
 import ./samples { UpTo12Sketches, made_up_survey, surveyed }
-import ./survey { Verdict }
+import ./verdicts { Verdict }
 
 test "both sheets have every feature exactly once, with its own verdict" (
   drawn: UpTo12Sketches,

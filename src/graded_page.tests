@@ -3,7 +3,7 @@ import ./answer_page
 import ./description { Side }
 import ./read_back { between, dot, number, photo_area }
 import ./samples { Sketch, UpTo12Sketches, finding, made_up_survey }
-import ./survey { Verdict }
+import ./verdicts { Verdict }
 
 type WallSize = Int where 200 <= it <= 20_000
 

@@ -1,7 +1,7 @@
 import random
 import ./description { Side }
 import ./samples { Sketch, UpTo6Sketches, finding, made_up_survey }
-import ./survey { Verdict }
+import ./verdicts { Verdict }
 
 fn graded(wall: Description, findings: [Finding]) -> Grades {
   Grades(wall, made_up_survey(wall, [:noticeable]).answers, findings)

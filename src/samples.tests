@@ -1,9 +1,11 @@
 // Small walls, with their features, surveys and findings, that several modules' tests share.
 import ./camera { Frame }
 import ./description { Cable, Degrees, Description, Feature, Gap, Layer, Pipe, Point, Stud }
+import ./effects { Effect }
 import ./grid { Grid }
 import ./report { Finding }
-import ./survey { Answer, Effect, Survey, Verdict }
+import ./survey { Answer, Survey }
+import ./verdicts { Verdict }
 import ./wall { Wall }
 
 // A 200 mm square of a framed wall in winter. Its insulation is from 12 to 72 mm deep.

@@ -5,7 +5,8 @@ import ./description { Description, Point }
 import ./page { Area, Dot }
 import ./picture
 import ./sheet
-import ./survey { Answer, Verdict }
+import ./survey { Answer }
+import ./verdicts { Verdict }
 import ./wall { Placed }
 
 pub const badge_radius = 12.0

@@ -11,23 +11,26 @@ import ./wall { Wall }
 pub data Effect {
   on_surface: Degrees,
   after_blur: Degrees,
-  // What's left after the blur, once `scale_c` has cut off what's beyond it.
+  // What's left after the blur, once `scale_c` has cut off what's beyond it. With no `scale_c`
+  // nothing is cut off, so this just repeats `after_blur`.
   within_scale: Degrees,
 }
 
-// The effect is the peak difference between the whole wall and the one that lacks just this
-// feature. `picture` is the whole wall through the lens, with no noise.
-pub spec fn is_effect_of(
-  effect: Effect,
-  feature: Int,
-  wall: Wall,
-  grid: Grid,
+// A wall that's been solved with all of its features. Each effect is measured against this.
+pub data Baseline {
+  wall: read Wall,
+  grid: read Grid,
   lens: Lens,
-  whole: Temperatures,
-  picture: Frame,
-) -> Bool {
+  temperatures: Temperatures,
+  picture: Frame,  // The camera's face through the lens, with no noise.
+}
+
+// The effect is the peak difference between the whole wall and the one that lacks just this
+// feature. This is the spec of `effect_of`.
+pub spec fn is_effect_of(effect: Effect, feature: Int, baseline: Baseline) -> Bool {
   opaque
 
+  Baseline { wall, grid, lens, temperatures: whole, picture } = baseline
   side = wall.description.camera.side
   if 0 <= feature < wall.hidden.size
       and heat.solve(
@@ -53,19 +56,11 @@ pub spec fn is_effect_of(
 
 // The wall without the feature keeps the same grid, so that a change of cells can't pass for a
 // change of temperature.
-pub fn effect_of(
-  feature: Int,
-  wall: Wall,
-  grid: Grid,
-  lens: Lens,
-  whole: Temperatures,
-  picture: Frame,
-) -> Effect {
-  proved require 0 <= feature < wall.hidden.size
-  claim if succeeds {
-    is_effect_of(result, feature, wall, grid, lens, whole, picture)
-  }
+pub fn effect_of(feature: Int, baseline: Baseline) -> Effect {
+  proved require 0 <= feature < baseline.wall.hidden.size
+  claim if succeeds { is_effect_of(result, feature, baseline) }
 
+  Baseline { wall, grid, lens, temperatures: whole, picture } = baseline
   others = wall.hidden[..feature] + wall.hidden[feature + 1..]
   without = heat.solve(wall.description, grid, others, whole.cells)
   side = wall.description.camera.side

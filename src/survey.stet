@@ -2,7 +2,7 @@
 // without each one.
 import parallel
 import ./camera { Frame, Lens }
-import ./effects { Effect, effect_of, is_effect_of }
+import ./effects { Baseline, Effect, effect_of, is_effect_of }
 import ./grid { Grid }
 import ./heat
 import ./verdicts {
@@ -27,12 +27,12 @@ pub fn Survey.new(wall: Wall, grid: Grid) -> Survey {
 
   // An answer's effect is what taking out its own feature, and no other, does to the camera's face.
   claim if succeeds {
-    whole = heat.solve(wall.description, grid, wall.hidden)
+    temperatures = heat.solve(wall.description, grid, wall.hidden)
     lens = Lens(wall.description, grid)
-    picture = lens.view(whole.face(wall.description.camera.side))
+    picture = lens.view(temperatures.face(wall.description.camera.side))
+    baseline = Baseline { wall, grid, lens, temperatures, picture }
     every i, answer in result.answers {
-      identical(answer.placed, wall.hidden[i])
-        and is_effect_of(answer.effect, i, wall, grid, lens, whole, picture)
+      identical(answer.placed, wall.hidden[i]) and is_effect_of(answer.effect, i, baseline)
     }
   }
 
@@ -72,10 +72,11 @@ pub fn Survey.new(wall: Wall, grid: Grid) -> Survey {
 
   settings = wall.description.camera
   lens = Lens(wall.description, grid)
-  whole = heat.solve(wall.description, grid, wall.hidden)
-  picture = lens.view(whole.face(settings.side))
+  temperatures = heat.solve(wall.description, grid, wall.hidden)
+  picture = lens.view(temperatures.face(settings.side))
+  baseline = Baseline { wall, grid, lens, temperatures, picture }
   answers = parallel.filled_by(wall.hidden.size, i => {
-    effect = effect_of(i, wall, grid, lens, whole, picture)
+    effect = effect_of(i, baseline)
     Answer {
       placed: wall.hidden[i],
       effect,
@@ -84,5 +85,5 @@ pub fn Survey.new(wall: Wall, grid: Grid) -> Survey {
     }
   })
 
-  Survey { picture: picture.with_noise(settings), answers }
+  Survey { picture: baseline.picture.with_noise(settings), answers }
 }

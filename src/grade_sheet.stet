@@ -3,8 +3,8 @@ import ./grading { Grades }
 import ./report { Report }
 import ./survey { Answer }
 
-pub fn lines(handed_in: Report, answers: [Answer], grades: Grades) -> List<Text> {
-  var all: List<Text> = ["Grades: {handed_in.trainee}"]
+pub fn lines(report: Report, answers: [Answer], grades: Grades) -> List<Text> {
+  var all: List<Text> = ["Grades: {report.trainee}"]
   for index, grade in grades.features {
     words = match grade {
       :found(finding) => "found by finding {finding + 1}"
@@ -17,7 +17,7 @@ pub fn lines(handed_in: Report, answers: [Answer], grades: Grades) -> List<Text>
 
   for index, grade in grades.findings {
     if grade != :paired {
-      all.push("Finding {index + 1}, {handed_in.findings[index].words()}: {grade.words}")
+      all.push("Finding {index + 1}, {report.findings[index].words()}: {grade.words}")
     }
   }
 
@@ -32,6 +32,6 @@ fn score(grades: Grades) -> Text {
 }
 
 // It's printed after the answers, so it starts with a blank line.
-pub fn as_text(handed_in: Report, answers: [Answer], grades: Grades) -> Text {
-  "\n{lines(handed_in, answers, grades).join("\n")}\n"
+pub fn as_text(report: Report, answers: [Answer], grades: Grades) -> Text {
+  "\n{lines(report, answers, grades).join("\n")}\n"
 }

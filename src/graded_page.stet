@@ -32,11 +32,11 @@ table meaning_of(grade: FindingGrade) -> Str {
   :false_alarm => "False alarm: it fits no feature."
 }
 
-pub fn draw(described: Description, survey: Survey, handed_in: Report, grades: Grades) -> Text {
+pub fn draw(described: Description, survey: Survey, report: Report, grades: Grades) -> Text {
   var page = Page {}
   area = picture.add_photo(edit page, "Graded: {described.title}", described, survey.picture)
   traced = tracing.draw(survey.answers, described, area)
-  dots = handed_in.findings.map(finding => picture.on_page(finding.at_mm, described, area))
+  dots = report.findings.map(finding => picture.on_page(finding.at_mm, described, area))
   boxes = place_tags(edit page, dots, traced.badge_places, area)
 
   // No line crosses a number, and nothing hides a finding's place.
@@ -47,7 +47,7 @@ pub fn draw(described: Description, survey: Survey, handed_in: Report, grades: G
   for at in dots { page.parts.push(spot(at)) }
 
   page.bottom += 12.0
-  for line in grade_sheet.lines(handed_in, survey.answers, grades) { page.add_paragraph(line) }
+  for line in grade_sheet.lines(report, survey.answers, grades) { page.add_paragraph(line) }
   page.bottom += 12.0
   add_key(edit page, described)
   page.svg()

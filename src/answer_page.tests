@@ -11,15 +11,15 @@ test "both sheets have every feature exactly once, with its own verdict" (
   sketches = samples.buildable(drawn)
   var described = Description { ..samples.sketched_wall(sketches), cell_mm: 200 }
   if has_scale { described.camera.scale_c = (18.5, 20.5) }
-  found = surveyed(described)
-  (svg, text) = (draw(described, found), sheet.as_text(described, found.answers))
+  survey = surveyed(described)
+  (svg, text) = (draw(described, survey), sheet.as_text(described, survey.answers))
   expect svg.count("stroke-dasharray") == sketches.size
   for i in 0..sketches.size {
     (name, escaped) = ("<part {i}>", "&lt;part {i}&gt;")
     expect text.count(name) == 1 and svg.count(escaped) == 1
     expect svg.count(">{i + 1}</text>") == 2  // One badge on the picture, and one in the table.
 
-    answer = found.answers[i]
+    answer = survey.answers[i]
     verdict = "{answer.verdict.words}{if answer.is_close { " (close)" } else { "" }}"
     expect text.lines().any(row => row.contains(name) and row.ends_with(verdict))
     expect svg.split_text("</g>").any(row => row.contains(escaped) and row.contains(">{verdict}<"))
@@ -32,10 +32,10 @@ test "just the noticeable features are solid and green, and the rest are dashed 
   marks: [Bool; 3],
 ) {
   described = samples.sketched_wall(samples.buildable(drawn))
-  found = made_up_survey(described, verdicts, marks)
-  svg = draw(described, found)
+  survey = made_up_survey(described, verdicts, marks)
+  svg = draw(described, survey)
   (tracings, fills) = (between(svg, `<g fill="none"`, "</g>"), between(svg, "<circle", "/>"))
-  for i, answer in found.answers {
+  for i, answer in survey.answers {
     (dashes, color) = if answer.verdict == :noticeable {
       ("none", "#5ff5d2")
     } else {
@@ -44,7 +44,7 @@ test "just the noticeable features are solid and green, and the rest are dashed 
 
     expect between(tracings[i], `stroke-dasharray="`, `"`) == [dashes]
     expect between(tracings[i], ` stroke="`, `"`) == ["#000", color]
-    for badge in [fills[i], fills[found.answers.size + i]] {
+    for badge in [fills[i], fills[survey.answers.size + i]] {
       expect between(badge, `fill="`, `"`) == [color]
     }
   }
@@ -91,9 +91,9 @@ test "both sheets mark the close verdicts and count them, after a score that ign
   marks: [Bool; 4],
 ) {
   described = samples.winter_wall(List.filled_by(4, i => samples.stud("Post {i}", 40 * i)))
-  found = made_up_survey(described, verdicts, marks)
-  svg = draw(described, found)
-  printed = sheet.as_text(described, found.answers).lines()
+  survey = made_up_survey(described, verdicts, marks)
+  svg = draw(described, survey)
+  printed = sheet.as_text(described, survey.answers).lines()
   rows = between(svg, "<g font-weight=", "</g>")
   for i, verdict in verdicts {
     words = "{verdict.words}{if marks[i] { " (close)" } else { "" }}"

@@ -13,9 +13,9 @@ fn view_of(camera: Camera, celsius_at: fn(F64, F64) -> F64, cell_mm: Int = 10) -
     camera,
   }
 
-  cells = Grid(Wall(described))
-  face = cells.rows.flat_map(y => cells.columns.map(x => celsius_at(x.middle(), y.middle())))
-  Lens(described, cells).view(face)
+  grid = Grid(Wall(described))
+  face = grid.rows.flat_map(y => grid.columns.map(x => celsius_at(x.middle(), y.middle())))
+  Lens(described, grid).view(face)
 }
 
 test "an even wall looks even, right to its edges" (pixels: FewPixels, blur_mm: u8, side: Side) {
@@ -26,8 +26,8 @@ test "an even wall looks even, right to its edges" (pixels: FewPixels, blur_mm: 
 
 test "the pixels are counted along the longer edge, if that's the height too" {
   described = Description { ..samples.winter_wall([]), width_mm: 50 }
-  cells = Grid(Wall(described))
-  frame = Lens(described, cells).view(List.filled(cells.slice_size(), 18.0))
+  grid = Grid(Wall(described))
+  frame = Lens(described, grid).view(List.filled(grid.slice_size(), 18.0))
   expect (frame.width, frame.height) == (5, 20)
 }
 

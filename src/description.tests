@@ -16,11 +16,12 @@ fn complaint(good: Str, bad: Str) -> Text {
 }
 
 test "reads a description, and fills in what's left out" {
-  wall = parse(sample)
-  expect wall.outside_c == -5.5
-  expect wall.features.map(feature => "{feature.name()}") == ["Stud", "Gap", "Pipe", "Cable"]
-  expect wall.features[0] == :stud(Stud { name: "Stud", layer: 1, left_mm: 100, width_mm: 38 })
-  expect wall.camera == Camera { side: :inside, pixels: 320, noise_c: 0.08, blur_mm: 10, seed: 1 }
+  described = parse(sample)
+  expect described.outside_c == -5.5
+  expect described.features.map(feature => "{feature.name()}") == ["Stud", "Gap", "Pipe", "Cable"]
+  expect described.features[0] == :stud(Stud { name: "Stud", layer: 1, left_mm: 100, width_mm: 38 })
+  expect described.camera
+    == Camera { side: :inside, pixels: 320, noise_c: 0.08, blur_mm: 10, seed: 1 }
 }
 
 test "the defaults are those that README.md gives" {

@@ -22,13 +22,13 @@ test "in a tee, lagging leaves the other pipe's water alone, whichever is hotter
   }
 
   pipes: List<Feature> = [:pipe(main), :pipe(branch)]
-  built = Wall(winter_wall(each(pipes, pipes.reversed())))
-  cut = Grid(built)
-  filling = Filling(built.description, cut, built.hidden)
+  wall = Wall(winter_wall(each(pipes, pipes.reversed())))
+  grid = Grid(wall)
+  filling = Filling(wall.description, grid, wall.hidden)
   for y in 93..200 {
     cell = List
-        .filled_by(cut.cell_count(), at => at)
-        .first_where(at => cut.block(at).has(Spot { x: 100, y, depth: 30 }))
+        .filled_by(grid.cell_count(), at => at)
+        .first_where(at => grid.block(at).has(Spot { x: 100, y, depth: 30 }))
       else panic("no cell")
     expect filling.conductivity[cell] == 380.0
     expect filling.water_celsius.get(cell)
@@ -44,7 +44,7 @@ type SteelWall {
   conductivity: Conductivity?,
 }
 
-fn SteelWall.built(self) -> Wall {
+fn SteelWall.build(self) -> Wall {
   kept = @sketches.filter(sketch => sketch.kind != :gap or @material.is_insulation)
   var described = Description { ..samples.sketched_wall(samples.buildable(kept)), cell_mm: 200 }
   described.layers[1] = Layer {
@@ -60,14 +60,13 @@ fn SteelWall.built(self) -> Wall {
 }
 
 test "a steel stud never makes any part of a wall conduct less" (drawn: SteelWall) {
-  built = drawn.built()
-  cut = Grid(built)
-  whole = Filling(built.description, cut, built.hidden).conductivity
-  for i, placed in built.hidden {
+  wall = drawn.build()
+  grid = Grid(wall)
+  whole = Filling(wall.description, grid, wall.hidden).conductivity
+  for i, placed in wall.hidden {
     if not is_steel(placed.feature) { continue }
 
-    without =
-      Filling(built.description, cut, built.hidden[..i] + built.hidden[i + 1..]).conductivity
+    without = Filling(wall.description, grid, wall.hidden[..i] + wall.hidden[i + 1..]).conductivity
     for cell, conductivity in whole { expect conductivity >= without[cell] }
   }
 }
@@ -75,14 +74,14 @@ test "a steel stud never makes any part of a wall conduct less" (drawn: SteelWal
 test "steel conducts 1.05 more than its place would with no studs, however many overlap" (
   drawn: SteelWall,
 ) {
-  built = drawn.built()
-  cut = Grid(built)
-  no_studs = built.hidden.filter(placed => placed.feature is not :stud(_))
-  without = Filling(built.description, cut, no_studs).conductivity
-  for cell, conductivity in Filling(built.description, cut, built.hidden).conductivity {
-    Block { x, y, depth } = cut.block(cell)
+  wall = drawn.build()
+  grid = Grid(wall)
+  no_studs = wall.hidden.filter(placed => placed.feature is not :stud(_))
+  without = Filling(wall.description, grid, no_studs).conductivity
+  for cell, conductivity in Filling(wall.description, grid, wall.hidden).conductivity {
+    Block { x, y, depth } = grid.block(cell)
     corner = Spot { x: x.start, y: y.start, depth: depth.start }
-    here = built.hidden.filter(placed => placed.shape.has(corner)).map(placed => placed.feature)
+    here = wall.hidden.filter(placed => placed.shape.has(corner)).map(placed => placed.feature)
     if not here.any(feature => is_steel(feature)) { continue }
 
     is_drilled = here.any(feature => feature is :pipe(_) | :cable(_))

@@ -6,12 +6,12 @@ test "every feature and every finding is printed exactly once" (
   seen: List<Sketch>,
   marks: [Bool; 3],
 ) {
-  wall = samples.sketched_wall(samples.buildable(drawn))
-  answers = made_up_survey(wall, [:noticeable, :noticeable, :lost_in_blur], marks).answers
+  described = samples.sketched_wall(samples.buildable(drawn))
+  answers = made_up_survey(described, [:noticeable, :noticeable, :lost_in_blur], marks).answers
   findings = (drawn + seen).map(
     sketch => finding(report.Kind.all[Int(sketch.kind)], 50 * sketch.x, 50 * sketch.y)
   )
-  text = as_text(Report { trainee: "Kim", findings }, answers, Grades(wall, answers, findings))
+  text = as_text(Report { trainee: "Kim", findings }, answers, Grades(described, answers, findings))
   expect between(text, "\nFeature ", ":")
     == List.filled_by(answers.size, i => "{i + 1}, <part {i}>")
 

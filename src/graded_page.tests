@@ -7,9 +7,9 @@ import ./verdicts { Verdict }
 
 type WallSize = Int where 200 <= it <= 20_000
 
-fn page_for(wall: Description, findings: [Finding], trainee: Str = "Kim") -> Text {
-  found = made_up_survey(wall, Verdict.all)
-  draw(wall, found, Report { trainee, findings }, Grades(wall, found.answers, findings))
+fn page_for(described: Description, findings: [Finding], trainee: Str = "Kim") -> Text {
+  survey = made_up_survey(described, Verdict.all)
+  draw(described, survey, Report { trainee, findings }, Grades(described, survey.answers, findings))
 }
 
 fn tags_in(svg: Str) -> List<Text> { between(svg, `<g class="tag"`, "</g>") }
@@ -36,8 +36,8 @@ fn square(center: Dot, radius: F64) -> Area {
   }
 }
 
-fn expect_findings_drawn(wall: Description, findings: [Finding]) {
-  svg = page_for(wall, findings)
+fn expect_findings_drawn(described: Description, findings: [Finding]) {
+  svg = page_for(described, findings)
   (photo, tags) = (photo_area(svg), tags_in(svg))
   (spots, leaders) = (between(svg, "<circle cx=", "/>"), between(svg, `"leader"><path d="M`, `"`))
   expect spots.size == findings.size and leaders.size == findings.size
@@ -49,9 +49,10 @@ fn expect_findings_drawn(wall: Description, findings: [Finding]) {
   for i, seen in findings {
     [x, y, ..] = between("={spots[i]}", `="`, `"`) else panic("a dot has a place")
     at = Dot { x: number(x), y: number(y) }
-    expect (at.x - photo.left - photo.width * F64(seen.at_mm.0) / F64(wall.width_mm)).abs() < 0.06
+    expect (at.x - photo.left - photo.width * F64(seen.at_mm.0) / F64(described.width_mm)).abs()
+      < 0.06
     expect (
-      photo.top + photo.height - at.y - photo.height * F64(seen.at_mm.1) / F64(wall.height_mm)
+      photo.top + photo.height - at.y - photo.height * F64(seen.at_mm.1) / F64(described.height_mm)
     ).abs() < 0.06
 
     (start, end) = leaders[i].cut('L')
@@ -73,32 +74,37 @@ test "each finding is drawn at its place, and joined to a tag that covers no num
   height_mm: WallSize,
   side: Side,
 ) {
-  var wall = Description { ..samples.sketched_wall(samples.buildable(drawn)), width_mm, height_mm }
-  wall.camera.side = side
+  var described = Description {
+    ..samples.sketched_wall(samples.buildable(drawn)),
+    width_mm,
+    height_mm,
+  }
+
+  described.camera.side = side
   expect_findings_drawn(
-    wall,
+    described,
     seen.map(sketch => finding(:stud, width_mm * sketch.x / 4, height_mm * sketch.y / 4)),
   )
 }
 
 test "that holds when there are more findings than the picture has room for" {
-  wall = Description { ..samples.winter_wall([samples.stud("Post", 0)]), width_mm: 1200 }
-  expect_findings_drawn(wall, List.filled_by(150, i => finding(:stud, 8 * i, i % 3)))
+  described = Description { ..samples.winter_wall([samples.stud("Post", 0)]), width_mm: 1200 }
+  expect_findings_drawn(described, List.filled_by(150, i => finding(:stud, 8 * i, i % 3)))
 }
 
 test "the picture is traced and numbered just as on the answer sheet" (
   drawn: UpTo12Sketches,
   side: Side,
 ) {
-  var wall = samples.sketched_wall(samples.buildable(drawn))
-  wall.camera.side = side
-  answers = answer_page.draw(wall, made_up_survey(wall, Verdict.all))
-  svg = page_for(wall, drawn.map(sketch => finding(:gap, 35 * sketch.x, 35 * sketch.y)))
-  expect between(svg, "<svg x=", "The wall is") == between(answers, "<svg x=", "The wall is")
-  expect between(svg, `<g fill="none"`, "</g>") == between(answers, `<g fill="none"`, "</g>")
-  expect between(svg, "<line ", "/>") == between(answers, "<line ", "/>")
+  var described = samples.sketched_wall(samples.buildable(drawn))
+  described.camera.side = side
+  answers_svg = answer_page.draw(described, made_up_survey(described, Verdict.all))
+  svg = page_for(described, drawn.map(sketch => finding(:gap, 35 * sketch.x, 35 * sketch.y)))
+  expect between(svg, "<svg x=", "The wall is") == between(answers_svg, "<svg x=", "The wall is")
+  expect between(svg, `<g fill="none"`, "</g>") == between(answers_svg, `<g fill="none"`, "</g>")
+  expect between(svg, "<line ", "/>") == between(answers_svg, "<line ", "/>")
   expect between(svg, "<g transform=", "</g>")
-    == between(answers, "<g transform=", "</g>")[..wall.features.size]
+    == between(answers_svg, "<g transform=", "</g>")[..described.features.size]
 }
 
 const one_of_each = [finding(:gap, 150, 50), finding(:stud, 20, 50), finding(:stud, 20, 150)]

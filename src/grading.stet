@@ -21,8 +21,8 @@ pub data Grades { features: List<FeatureGrade>, findings: List<FindingGrade> }
 
 type Candidate { pair: Pair, squared_distance: Int }
 
-// The ticket's rules, for the claims. They share nothing with the code that they judge.
-spec fn fits(finding: Finding, feature: Feature, wall: Description) -> Bool {
+// README.md's rules for grading, for the claims. They share nothing with the code that they judge.
+spec fn fits(finding: Finding, feature: Feature, described: Description) -> Bool {
   opaque
 
   is_its_kind = match finding.kind {
@@ -31,21 +31,21 @@ spec fn fits(finding: Finding, feature: Feature, wall: Description) -> Bool {
     :pipe | :cable => feature is :pipe(_) | :cable(_)
   }
 
-  x = match wall.camera.side {
+  x = match described.camera.side {
     :inside => finding.at_mm.0
-    :outside => wall.width_mm - finding.at_mm.0
+    :outside => described.width_mm - finding.at_mm.0
   }
 
   is_its_kind and any spot: Spot {
-    layout.fills(feature, wall, spot)
-      and spot.squared_distance(x, finding.at_mm.1) <= wall.reach_mm * wall.reach_mm
+    layout.fills(feature, described, spot)
+      and spot.squared_distance(x, finding.at_mm.1) <= described.reach_mm * described.reach_mm
   }
 }
 
 spec fn counts(answer: Answer) -> Bool { answer.verdict is :noticeable and not answer.is_close }
 
 spec fn may_pair(
-  wall: Description,
+  described: Description,
   answers: [Answer],
   findings: [Finding],
   i: Int,
@@ -54,38 +54,38 @@ spec fn may_pair(
   0 <= i < answers.size
     and 0 <= j < findings.size
     and counts(answers[i])
-    and fits(findings[j], answers[i].placed.feature, wall)
+    and fits(findings[j], answers[i].placed.feature, described)
 }
 
 // It gives counted features findings that fit them, one to one.
 spec fn is_allowed(
   finding_of: [Size?],
-  wall: Description,
+  described: Description,
   answers: [Answer],
   findings: [Finding],
 ) -> Bool {
   finding_of.size == answers.size
     and pairing.is_one_to_one(finding_of)
     and every i, paired in finding_of {
-      if paired is some(j) { may_pair(wall, answers, findings, i, j) }
+      if paired is some(j) { may_pair(described, answers, findings, i, j) }
     }
 }
 
 // The answers are this wall's, so each shape is where its feature was described.
-spec fn are_placed_in(answers: [Answer], wall: Description) -> Bool {
+spec fn are_placed_in(answers: [Answer], described: Description) -> Bool {
   every answer in answers {
-    is_shape_of(answer.placed.shape, answer.placed.feature, wall)
+    is_shape_of(answer.placed.shape, answer.placed.feature, described)
   }
 }
 
-pub fn Grades.new(wall: Description, answers: [Answer], findings: [Finding]) -> Grades {
-  proved require are_placed_in(answers, wall)
+pub fn Grades.new(described: Description, answers: [Answer], findings: [Finding]) -> Grades {
+  proved require are_placed_in(answers, described)
   claim result.features.size == answers.size and result.findings.size == findings.size
 
   // Just the counted features are found or missed, and only a finding that fits can find one.
   claim every i, grade in result.features {
     match grade {
-      :found(j) => may_pair(wall, answers, findings, i, j)
+      :found(j) => may_pair(described, answers, findings, i, j)
       :missed => counts(answers[i])
       :not_counted => not counts(answers[i])
     }
@@ -100,17 +100,17 @@ pub fn Grades.new(wall: Description, answers: [Answer], findings: [Finding]) -> 
   // Just the findings that fit no feature at all, counted or not, are false alarms.
   claim every j, grade in result.findings {
     (grade == :false_alarm)
-      == every answer in answers { not fits(findings[j], answer.placed.feature, wall) }
+      == every answer in answers { not fits(findings[j], answer.placed.feature, described) }
   }
 
   // No other pairing finds more features.
   claim every other: List<Size?> {
-    if is_allowed(other, wall, answers, findings) {
+    if is_allowed(other, described, answers, findings) {
       size_of(other) <= result.features.count(grade => grade is :found(_))
     }
   }
 
-  pairs = candidates(wall, answers, findings)
+  pairs = candidates(described, answers, findings)
   finding_of = pairing.choose(answers.size, pairs)
   features = List.filled_by(answers.size, i => match finding_of[i] {
     some(finding) => FeatureGrade.found(finding)
@@ -123,7 +123,7 @@ pub fn Grades.new(wall: Description, answers: [Answer], findings: [Finding]) -> 
     features,
     findings: List.filled_by(findings.size, i => if finding_of.has(i) {
       FindingGrade.paired
-    } else if answers.any(answer => fit(findings[i], answer.placed, wall) is not none) {
+    } else if answers.any(answer => fit(findings[i], answer.placed, described) is not none) {
       :spare
     } else {
       :false_alarm
@@ -134,15 +134,15 @@ pub fn Grades.new(wall: Description, answers: [Answer], findings: [Finding]) -> 
 fn is_counted(answer: Answer) -> Bool { answer.verdict == :noticeable and not answer.is_close }
 
 // Each counted feature with each finding that fits it, nearest first.
-fn candidates(wall: Description, answers: [Answer], findings: [Finding]) -> List<Pair> {
-  proved require are_placed_in(answers, wall)
+fn candidates(described: Description, answers: [Answer], findings: [Finding]) -> List<Pair> {
+  proved require are_placed_in(answers, described)
   claim every pair in result {
-    may_pair(wall, answers, findings, pair.feature, pair.finding)
+    may_pair(described, answers, findings, pair.feature, pair.finding)
   }
 
   claim every i in 0..answers.size {
     every j in 0..findings.size {
-      if may_pair(wall, answers, findings, i, j) { pairing.is_among(result, i, j) }
+      if may_pair(described, answers, findings, i, j) { pairing.is_among(result, i, j) }
     }
   }
 
@@ -151,20 +151,20 @@ fn candidates(wall: Description, answers: [Answer], findings: [Finding]) -> List
     if not is_counted(answer) { continue }
     for finding, seen in findings {
       invariant every each in fitting {
-        may_pair(wall, answers, findings, each.pair.feature, each.pair.finding)
+        may_pair(described, answers, findings, each.pair.feature, each.pair.finding)
       }
 
       invariant every i in 0..feature {
         every j in 0..findings.size {
-          if may_pair(wall, answers, findings, i, j) { is_listed(fitting, i, j) }
+          if may_pair(described, answers, findings, i, j) { is_listed(fitting, i, j) }
         }
       }
 
       invariant every j in 0..finding {
-        if may_pair(wall, answers, findings, feature, j) { is_listed(fitting, feature, j) }
+        if may_pair(described, answers, findings, feature, j) { is_listed(fitting, feature, j) }
       }
 
-      if fit(seen, answer.placed, wall) is some(squared_distance) {
+      if fit(seen, answer.placed, described) is some(squared_distance) {
         fitting.push(Candidate { pair: Pair { feature, finding }, squared_distance })
       }
     }
@@ -192,16 +192,16 @@ fn nearest_first(take fitting: List<Candidate>) -> List<Pair> {
 }
 
 // Returns the square of the distance between them if the finding fits the feature.
-fn fit(finding: Finding, placed: Placed, wall: Description) -> Int? {
-  proved require is_shape_of(placed.shape, placed.feature, wall)
-  claim (result is not none) == fits(finding, placed.feature, wall)
+fn fit(finding: Finding, placed: Placed, described: Description) -> Int? {
+  proved require is_shape_of(placed.shape, placed.feature, described)
+  claim (result is not none) == fits(finding, placed.feature, described)
 
   if not looks_like(placed.feature, finding.kind) { return none }
 
   (from_left, y) = finding.at_mm
-  x = if wall.camera.side == :outside { wall.width_mm - from_left } else { from_left }
+  x = if described.camera.side == :outside { described.width_mm - from_left } else { from_left }
   squared_distance = placed.shape.squared_distance(x, y)
-  if squared_distance <= wall.reach_mm * wall.reach_mm { squared_distance } else { none }
+  if squared_distance <= described.reach_mm * described.reach_mm { squared_distance } else { none }
 }
 
 fn looks_like(feature: Feature, kind: Kind) -> Bool {

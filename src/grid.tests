@@ -19,15 +19,15 @@ test "a grid is refused just when it has a cell too many" (
   sketches: List<Sketch>,
   cell_mm: CellSize,
 ) {
-  built = Wall(Description { ..samples.sketched_wall(samples.buildable(sketches)), cell_mm })
-  count = Grid(built).cell_count()
-  expect Grid(built, count).cell_count() == count
-  expect Grid(built, count - 1) fails TooManyCells { needed } and needed == count
+  wall = Wall(Description { ..samples.sketched_wall(samples.buildable(sketches)), cell_mm })
+  count = Grid(wall).cell_count()
+  expect Grid(wall, count).cell_count() == count
+  expect Grid(wall, count - 1) fails TooManyCells { needed } and needed == count
 }
 
 test "a feature gets just the cells that it fills" (sketch: Sketch, cell_mm: CellSize) {
-  built = Wall(Description { ..samples.sketched_wall([sketch]), cell_mm })
-  (grid, shape) = (Grid(built), built.hidden[0].shape)
+  wall = Wall(Description { ..samples.sketched_wall([sketch]), cell_mm })
+  (grid, shape) = (Grid(wall), wall.hidden[0].shape)
   var filled = List<Int>()
   for cell in 0..grid.cell_count() {
     Block { x, y, depth } = grid.block(cell)
@@ -42,10 +42,10 @@ test "a feature gets just the cells that it fills" (sketch: Sketch, cell_mm: Cel
 
 test "a pipe and a cable that touch share no cell, however coarse the grid" (cell_mm: CellSize) {
   features = [samples.pipe("Pipe", 100, 20), samples.cable("Cable", 50, 35)]
-  built = Wall(Description { ..samples.winter_wall(features), cell_mm })
-  grid = Grid(built)
-  pipe_cells = Set.of(grid.cells_in(built.hidden[0].shape))
-  expect not grid.cells_in(built.hidden[1].shape).any(cell => pipe_cells.has(cell))
+  wall = Wall(Description { ..samples.winter_wall(features), cell_mm })
+  grid = Grid(wall)
+  pipe_cells = Set.of(grid.cells_in(wall.hidden[0].shape))
+  expect not grid.cells_in(wall.hidden[1].shape).any(cell => pipe_cells.has(cell))
 }
 
 test "the grid is cut along the faces of both a pipe and its lagging" {

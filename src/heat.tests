@@ -6,17 +6,17 @@ import ./samples { CavityDepth, Sketch, UpTo10Sketches, is_steel, winter_wall }
 import ./wall { Wall }
 
 fn solved(described: Description) -> (Grid, Temperatures) {
-  built = Wall(described)
-  cells = Grid(built)
-  (cells, solve(described, cells, built.hidden))
+  wall = Wall(described)
+  grid = Grid(wall)
+  (grid, solve(described, grid, wall.hidden))
 }
 
 // The watts that the wall gives to the air inside, and to the air outside.
 fn watts_given(described: Description) -> (F64, F64) {
-  (cells, celsius) = solved(described)
+  (grid, celsius) = solved(described)
   var inward = 0.0, outward = 0.0
-  for cell in 0..cells.slice_size() {
-    area = F64(cells.block(cell).x.length() * cells.block(cell).y.length()) / 1.0e6
+  for cell in 0..grid.slice_size() {
+    area = F64(grid.block(cell).x.length() * grid.block(cell).y.length()) / 1.0e6
     inward += area * (celsius.inside_face[cell] - described.inside_c) / 0.13
     outward += area * (celsius.outside_face[cell] - described.outside_c) / 0.04
   }
@@ -140,13 +140,13 @@ type PlainCell { meters: List<F64>, conductivity: F64, water_c: F64? = none, wat
 fn PlainCell.volume(self) -> F64 { @meters[0] * @meters[1] * @meters[2] }
 fn PlainCell.to_side(self, axis: Int) -> F64 { @meters[axis] / 2.0 / @conductivity }
 
-fn plain_cells(built: Wall, cut: Grid) -> List<PlainCell> {
+fn plain_cells(wall: Wall, grid: Grid) -> List<PlainCell> {
   var cells = List<PlainCell>(), blocks = List<Block>()
-  for depth in cut.slices {
-    for y in cut.rows {
-      for x in cut.columns {
+  for depth in grid.slices {
+    for y in grid.rows {
+      for x in grid.columns {
         corner = Spot { x: x.start, y: y.start, depth: depth.start }
-        here = built.hidden.filter(placed => placed.shape.has(corner)).map(placed => placed.feature)
+        here = wall.hidden.filter(placed => placed.shape.has(corner)).map(placed => placed.feature)
         water_c = here
           .filter_map(feature => if feature is :pipe(pipe) { water_at(pipe, corner) } else { none })
           .max_by(celsius => celsius)
@@ -161,7 +161,7 @@ fn plain_cells(built: Wall, cut: Grid) -> List<PlainCell> {
   }
 
   // Each millimeter of a cable's route heats the cells across the cable at that place, by area.
-  for placed in built.hidden {
+  for placed in wall.hidden {
     :cable(cable) = placed.feature else continue
     watts = cable.amps * cable.amps * 0.0172 * 2.0 * 0.001 / 2.5
     (x, y) = cable.route_mm[1]
@@ -211,9 +211,9 @@ test "every cell of a crowded wall is as hot as its water, or loses what it gain
   sketches: UpTo10Sketches,
 ) {
   described = Description { ..samples.sketched_wall(samples.buildable(sketches)), cell_mm: 60 }
-  (cut, Temperatures { cells: celsius, .. }) = solved(described)
-  cells = plain_cells(Wall(described), cut)
-  counts = [cut.columns.size, cut.rows.size, cut.slices.size]
+  (grid, Temperatures { cells: celsius, .. }) = solved(described)
+  cells = plain_cells(Wall(described), grid)
+  counts = [grid.columns.size, grid.rows.size, grid.slices.size]
   strides = [1, counts[0], counts[0] * counts[1]]
   for at, cell in cells {
     if cell.water_c is some(water_c) {

@@ -17,7 +17,8 @@ test "a candidate is skipped if it would leave a feature unfound, however long t
   for feature, finding in choose(50, candidates) { expect finding == feature }
 }
 
-// The ticket's rule, by trying every way. Keep it apart from the code that it checks.
+// Settles each candidate in turn unless that would make the pairing smaller, by trying both ways.
+// Keep it apart from the code that it checks.
 fn model(candidates: [Pair]) -> List<Pair> {
   first = candidates.first() else return []
   apart = candidates.filter(pair => pair.feature != first.feature and pair.finding != first.finding)

@@ -1,5 +1,4 @@
-// Draws the false-color photo that heads all three pages, and the practice page, which has only
-// that.
+// Draws the practice page, whose false-color photo heads the other two pages as well.
 import codec
 import markup
 import ./camera { Frame }

@@ -14,21 +14,21 @@ pub Report is Json
 
 pub fn parse(source: [u8]) -> Report { json.decode_strict<Report>(source) }
 
-pub spec fn is_on_picture(finding: Finding, wall: Description) -> Bool {
-  0 <= finding.at_mm.0 <= wall.width_mm and 0 <= finding.at_mm.1 <= wall.height_mm
+pub spec fn is_on_picture(finding: Finding, described: Description) -> Bool {
+  0 <= finding.at_mm.0 <= described.width_mm and 0 <= finding.at_mm.1 <= described.height_mm
 }
 
 // Returns the index of the first finding that's beyond the picture's edges.
-pub fn Report.first_stray(self, wall: Description) -> Int? {
+pub fn Report.first_stray(self, described: Description) -> Int? {
   claim if result is some(stray) {
-    0 <= stray < @findings.size and not is_on_picture(@findings[stray], wall)
+    0 <= stray < @findings.size and not is_on_picture(@findings[stray], described)
   }
 
-  claim every i in 0..(result else @findings.size) { is_on_picture(@findings[i], wall) }
+  claim every i in 0..(result else @findings.size) { is_on_picture(@findings[i], described) }
 
   @findings.find_where(finding => {
     (x, y) = finding.at_mm
-    not (0 <= x <= wall.width_mm and 0 <= y <= wall.height_mm)
+    not (0 <= x <= described.width_mm and 0 <= y <= described.height_mm)
   })
 }
 

@@ -34,11 +34,11 @@ test "says which value is wrong" {
 }
 
 test "the edges are on the picture, and the first finding beyond them is the one named" {
-  wall = Description { ..samples.winter_wall([]), width_mm: 300 }
+  described = Description { ..samples.winter_wall([]), width_mm: 300 }
   corners = [(0, 0), (300, 0), (0, 200), (300, 200)].map(at_mm => Finding { kind: :gap, at_mm })
-  expect Report { trainee: "Kim", findings: corners }.first_stray(wall) is none
+  expect Report { trainee: "Kim", findings: corners }.first_stray(described) is none
 
   at_mm = each((-1, 0), (0, -1), (301, 0), (0, 201), (Int.max_value(), Int.min_value()))
   stray = Finding { kind: :gap, at_mm }
-  expect Report { trainee: "Kim", findings: corners + [stray, stray] }.first_stray(wall) == 4
+  expect Report { trainee: "Kim", findings: corners + [stray, stray] }.first_stray(described) == 4
 }

@@ -103,8 +103,8 @@ pub fn buildable(sketches: [Sketch]) -> List<Sketch> {
 }
 
 pub fn surveyed(described: Description) -> Survey {
-  built = Wall(described)
-  Survey(built, Grid(built))
+  wall = Wall(described)
+  Survey(wall, Grid(wall))
 }
 
 // A survey with made-up answers, which all differ, so that a mix-up between two of them shows.

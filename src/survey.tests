@@ -26,8 +26,8 @@ test "in winter, a stud in an empty cavity is warm from inside" {
 }
 
 fn face_seen(described: Description) -> List<F64> {
-  built = Wall(described)
-  celsius = heat.solve(described, Grid(built), built.hidden)
+  wall = Wall(described)
+  celsius = heat.solve(described, Grid(wall), wall.hidden)
   if described.camera.side == :inside { celsius.inside_face } else { celsius.outside_face }
 }
 
@@ -159,12 +159,12 @@ test "with no noise, an even wall is all one color, whatever its temperatures an
 
 // The blurred pictures with a feature and without it, on one grid and with no noise.
 fn pictures_of(feature: Int, described: Description) -> (Frame, Frame) {
-  built = Wall(described)
-  cells = Grid(built)
-  whole = heat.solve(described, cells, built.hidden)
-  others = built.hidden[..feature] + built.hidden[feature + 1..]
-  without = heat.solve(described, cells, others, whole.cells)
-  (lens, side) = (Lens(described, cells), described.camera.side)
+  wall = Wall(described)
+  grid = Grid(wall)
+  whole = heat.solve(described, grid, wall.hidden)
+  others = wall.hidden[..feature] + wall.hidden[feature + 1..]
+  without = heat.solve(described, grid, others, whole.cells)
+  (lens, side) = (Lens(described, grid), described.camera.side)
   (lens.view(whole.face(side)), lens.view(without.face(side)))
 }
 

@@ -59,21 +59,21 @@ pub fn judge(effect: Effect, settings: Camera) -> Verdict {
 
 // The cells only give a rough number for a lagged pipe, or a gap that's under a cell wide or high.
 // This is the spec of `needs_small_cells`.
-pub spec fn is_rough(feature: Feature, wall: Description) -> Bool {
+pub spec fn is_rough(feature: Feature, described: Description) -> Bool {
   match feature {
     :pipe(pipe) => pipe.lagging_mm != 0
-    :gap(gap) => gap.width_mm < wall.cell_mm
-      or layout.top_of(wall, gap.bottom_mm, gap.height_mm) < gap.bottom_mm + wall.cell_mm
+    :gap(gap) => gap.width_mm < described.cell_mm
+      or layout.top_of(described, gap.bottom_mm, gap.height_mm) < gap.bottom_mm + described.cell_mm
     :stud(_) | :cable(_) => false
   }
 }
 
 // Its size is from three quarters to five quarters of the noise, if there is any. For a rough
 // number, it's from half the noise to three times the noise.
-pub spec fn is_near(change: Degrees, feature: Feature, wall: Description) -> Bool {
-  (size, noise) = (max(change.units, -change.units), wall.camera.noise_c.units)
+pub spec fn is_near(change: Degrees, feature: Feature, described: Description) -> Bool {
+  (size, noise) = (max(change.units, -change.units), described.camera.noise_c.units)
   noise != 0
-    and if is_rough(feature, wall) {
+    and if is_rough(feature, described) {
       noise <= 2 * size and size <= 3 * noise
     } else {
       3 * noise <= 4 * size <= 5 * noise

@@ -51,12 +51,13 @@ pub type Wall { pub readonly description: Description, pub readonly hidden: List
   claim layout.has_no_twins(@description)
 
 // The shape isn't empty, and is just where the instructor put the feature.
-pub spec fn is_shape_of(shape: Shape, feature: Feature, wall: Description) -> Bool {
-  shape.blocks.size > 0 and every spot: Spot { shape.has(spot) == fills(feature, wall, spot) }
+pub spec fn is_shape_of(shape: Shape, feature: Feature, described: Description) -> Bool {
+  shape.blocks.size > 0 and every spot: Spot { shape.has(spot) == fills(feature, described, spot) }
 }
 
-spec fn is_bare_shape_of(shape: Shape, feature: Feature, wall: Description) -> Bool {
-  shape.blocks.size > 0 and every spot: Spot { shape.has(spot) == fills_bare(feature, wall, spot) }
+spec fn is_bare_shape_of(shape: Shape, feature: Feature, described: Description) -> Bool {
+  shape.blocks.size > 0
+    and every spot: Spot { shape.has(spot) == fills_bare(feature, described, spot) }
 }
 
 // No part of the wall is in both a pipe and a cable.
@@ -76,25 +77,26 @@ spec fn shapes_clash(pipe: Placed, cable: Placed, spot: Spot) -> Bool {
 }
 
 pub fn Wall.new(take described: Description) -> Wall {
-  spec wall = old described
-  spec is_well_formed = has_distinct_names(wall.features)
-    and every feature in wall.features { fits(feature, wall) }
+  spec as_given = old described
+  spec is_well_formed = has_distinct_names(as_given.features)
+    and every feature in as_given.features { fits(feature, as_given) }
 
-  claim if succeeds { identical(result.description, wall) }
+  claim if succeeds { identical(result.description, as_given) }
 
   // Every wall that could be built and has no twins is accepted, and no other.
-  claim succeeds == (is_well_formed and layout.has_no_clash(wall) and layout.has_no_twins(wall))
+  claim succeeds
+    == (is_well_formed and layout.has_no_clash(as_given) and layout.has_no_twins(as_given))
 
   // A clash that's reported is real, and has the names of the pipe and the cable that meet there.
-  claim if fails Refusal.clash(pipe, cable, spot) { layout.has_clash(wall, pipe, cable, spot) }
+  claim if fails Refusal.clash(pipe, cable, spot) { layout.has_clash(as_given, pipe, cable, spot) }
 
   // Twins that are reported are real, and are all that's wrong.
   claim if fails Refusal.twins(_, first, second) {
-    layout.has_twins(wall, first, second) and is_well_formed and layout.has_no_clash(wall)
+    layout.has_twins(as_given, first, second) and is_well_formed and layout.has_no_clash(as_given)
   }
 
   // If a clash is all that's wrong, or all but twins, that's the reason given.
-  claim if is_well_formed and not layout.has_no_clash(wall) { fails Refusal.clash(_, _, _) }
+  claim if is_well_formed and not layout.has_no_clash(as_given) { fails Refusal.clash(_, _, _) }
 
   refuse_repeated_names(described.features)
   hidden = described.features.map(feature => place(feature, described))
@@ -149,19 +151,20 @@ fn refuse_clashes(hidden: [Placed]) {
 }
 
 // The picture can't show that such a pair is two, so a trainee would be marked down for seeing one.
-fn refuse_twins(hidden: [Placed], wall: Description) {
-  proved require hidden.size == wall.features.size
+fn refuse_twins(hidden: [Placed], described: Description) {
+  proved require hidden.size == described.features.size
   proved require every i, placed in hidden {
-    identical(placed.feature, wall.features[i]) and is_shape_of(placed.shape, placed.feature, wall)
+    identical(placed.feature, described.features[i])
+      and is_shape_of(placed.shape, placed.feature, described)
   }
 
-  claim succeeds == layout.has_no_twins(wall)
+  claim succeeds == layout.has_no_twins(described)
   claim if fails { fails Refusal.twins(_, _, _) }
-  claim if fails Refusal.twins(_, first, second) { layout.has_twins(wall, first, second) }
+  claim if fails Refusal.twins(_, first, second) { layout.has_twins(described, first, second) }
 
   for j, second in hidden {
     for first in hidden[..j] {
-      if are_twins(first, second, wall) {
+      if are_twins(first, second, described) {
         kind = if first.feature is :stud(_) { "stud" } else { "gap" }
         fail Refusal.twins(kind, first.feature.name(), second.feature.name())
       }
@@ -169,10 +172,10 @@ fn refuse_twins(hidden: [Placed], wall: Description) {
   }
 }
 
-fn are_twins(first: Placed, second: Placed, wall: Description) -> Bool {
-  proved require is_shape_of(first.shape, first.feature, wall)
-  proved require is_shape_of(second.shape, second.feature, wall)
-  claim result == layout.are_one(first.feature, second.feature, wall)
+fn are_twins(first: Placed, second: Placed, described: Description) -> Bool {
+  proved require is_shape_of(first.shape, first.feature, described)
+  proved require is_shape_of(second.shape, second.feature, described)
+  claim result == layout.are_one(first.feature, second.feature, described)
 
   is_alike = match (first.feature, second.feature) {
     (:stud(a), :stud(b)) => a.layer == b.layer and a.material == b.material
@@ -183,21 +186,21 @@ fn are_twins(first: Placed, second: Placed, wall: Description) -> Bool {
   is_alike and first.shape.blocks[0].makes_one_with(second.shape.blocks[0])
 }
 
-fn place(feature: Feature, wall: Description) -> Placed {
-  claim succeeds == fits(feature, wall)
+fn place(feature: Feature, described: Description) -> Placed {
+  claim succeeds == fits(feature, described)
   claim never fails Refusal.clash(_, _, _)
   claim never fails Refusal.twins(_, _, _)
   claim if succeeds { identical(result.feature, feature) }
-  claim if succeeds { is_shape_of(result.shape, feature, wall) }
-  claim if succeeds { is_bare_shape_of(result.bare, feature, wall) }
+  claim if succeeds { is_shape_of(result.shape, feature, described) }
+  claim if succeeds { is_bare_shape_of(result.bare, feature, described) }
 
-  site = Site { wall, name: feature.name() }
+  site = Site { described, name: feature.name() }
   bare = match feature {
     :stud(stud) =>
       site.patch(stud.layer, (stud.left_mm, stud.bottom_mm), stud.width_mm, stud.height_mm)
     :gap(gap) => {
       shape = site.patch(gap.layer, (gap.left_mm, gap.bottom_mm), gap.width_mm, gap.height_mm)
-      if not wall.layers[gap.layer - 1].material.is_insulation {
+      if not described.layers[gap.layer - 1].material.is_insulation {
         fail Refusal.not_insulation(gap.name, gap.layer)
       }
 
@@ -211,7 +214,7 @@ fn place(feature: Feature, wall: Description) -> Placed {
 }
 
 // The wall that a feature has to fit in, and the name to give if it doesn't.
-type Site { wall: read Description, name: Str }
+type Site { described: read Description, name: Str }
 
 // A rectangle that goes right through one layer.
 fn Site.patch(self, layer: Int, corner: Point, width: Length, height: Length?) -> Shape {
@@ -219,20 +222,20 @@ fn Site.patch(self, layer: Int, corner: Point, width: Length, height: Length?) -
   claim if succeeds {
     every spot: Spot {
       result.has(spot)
-        == (layout.is_in_wall(@wall, spot)
-          and layout.is_in_layer(@wall, layer, spot)
+        == (layout.is_in_wall(@described, spot)
+          and layout.is_in_layer(@described, layer, spot)
           and corner.0 <= spot.x < corner.0 + width
-          and corner.1 <= spot.y < layout.top_of(@wall, corner.1, height))
+          and corner.1 <= spot.y < layout.top_of(@described, corner.1, height))
     }
   }
 
-  if not (1 <= layer <= @wall.layers.size) { fail Refusal.no_such_layer(@name, layer) }
+  if not (1 <= layer <= @described.layers.size) { fail Refusal.no_such_layer(@name, layer) }
 
   (left, bottom) = corner
-  top = if height is some(mm) { bottom + mm } else { @wall.height_mm }
-  x = @span_within(left, left + width, @wall.width_mm)
-  y = @span_within(bottom, top, @wall.height_mm)
-  Shape { blocks: [Block { x, y, depth: @wall.layer_depths()[layer - 1] }] }
+  top = if height is some(mm) { bottom + mm } else { @described.height_mm }
+  x = @span_within(left, left + width, @described.width_mm)
+  y = @span_within(bottom, top, @described.height_mm)
+  Shape { blocks: [Block { x, y, depth: @described.layer_depths()[layer - 1] }] }
 }
 
 // With its lagging, a pipe can be wider than any Length.
@@ -241,7 +244,7 @@ type Girth = Size where it > 0
 // A pipe with its lagging is a thicker bar on the same route.
 fn Site.lagged(self, pipe: Pipe) -> Shape {
   (near_side, girth) = (pipe.depth_mm - pipe.lagging_mm, pipe.diameter_mm + 2 * pipe.lagging_mm)
-  if near_side < 0 or near_side + girth > @wall.thickness_mm() {
+  if near_side < 0 or near_side + girth > @described.thickness_mm() {
     fail Refusal.lagging_sticks_out(@name)
   }
 
@@ -254,20 +257,21 @@ fn Site.run(self, route: Route, near_side: Position, diameter: Girth) -> Shape {
   claim if succeeds {
     every spot: Spot {
       result.has(spot)
-        == (layout.is_in_wall(@wall, spot) and layout.is_on_route(route, near_side, diameter, spot))
+        == (layout.is_in_wall(@described, spot)
+          and layout.is_on_route(route, near_side, diameter, spot))
     }
   }
 
-  if route.any(((x, y)) => x > @wall.width_mm or y > @wall.height_mm) {
+  if route.any(((x, y)) => x > @described.width_mm or y > @described.height_mm) {
     fail Refusal.sticks_out(@name)
   }
 
-  depth = @span_within(near_side, near_side + diameter, @wall.thickness_mm())
+  depth = @span_within(near_side, near_side + diameter, @described.thickness_mm())
   var blocks = List<Block>()
   for i in 1..route.size {
     (start, end) = (route[i - 1], route[i])
-    x = thickened(start.0, end.0, diameter, @wall.width_mm)
-    y = thickened(start.1, end.1, diameter, @wall.height_mm)
+    x = thickened(start.0, end.0, diameter, @described.width_mm)
+    y = thickened(start.1, end.1, diameter, @described.height_mm)
     blocks.push(Block { x, y, depth })
   }
 

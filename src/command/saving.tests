@@ -29,10 +29,10 @@ fn photo_in(file: Str) -> Text {
 }
 
 test "both pages show one picture, which has the camera's noise just once" with scenarios {
-  built = Wall(description.parse(hall.as_json()))
-  (described, cells) = (built.description, Grid(built))
-  face = heat.solve(described, cells, built.hidden).inside_face
-  recorded = camera.Lens(described, cells).view(face).with_noise(described.camera)
+  wall = Wall(description.parse(hall.as_json()))
+  (described, grid) = (wall.description, Grid(wall))
+  face = heat.solve(described, grid, wall.hidden).inside_face
+  recorded = camera.Lens(described, grid).view(face).with_noise(described.camera)
   with_wall(hall, () => {
     expect run_command("wall.json -o out").exit_code == 0
     expect read_file("out/picture.svg") == picture.practice(described, recorded)

@@ -40,6 +40,8 @@ usual, and a line below the tally says how many there are.
 It exits with 1 if the wall or the report is refused, 2 for a wrong command line or a file that can't
 be read, and 3 if the output can't be written, or if picture.svg is a link to one of the other pages.
 
+A rerun resets the permissions of answers.svg, so don't rely on them to hide it from trainees.
+
 ## Describing a wall
 
 ```json
@@ -157,6 +159,10 @@ along one looks up to twice as warm as it would in a wider wall.
 One pixel is enough to make a feature noticeable, so a faint mark beside a strong one can pass and
 still be hard to see by eye. Without `scale_c` the colors aren't judged at all, however far a very
 hot feature stretches them.
+
+A gap over the whole wall is counted, though it leaves no shape to see. A cable with no current can
+be counted too, as a cold line. Thicker lagging can look warmer in brick: a pipe that warms the
+surface by 4.7 °C with 13 mm of lagging can warm it by 6.9 °C with 25 mm.
 
 The cells' size can change a close verdict, either way. In the kitchen example, the default cells
 give studs, gaps and the loaded cable within 4% of what 5 mm cells give. But with default cells:

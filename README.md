@@ -1,48 +1,55 @@
 # Warm Shapes in the Wall
 
-Makes practice thermal pictures for trainee home inspectors. You describe a wall and what's hidden
-in it. The program solves the heat flow through a three-dimensional grid, adds the camera's blur and
-noise, and says which features could be noticed. It also grades a trainee's report of what
-they saw.
+This program makes practice thermal pictures for trainee home inspectors, so that they can learn what
+a thermal camera can and can't reveal. You describe a wall and what's hidden in it. The program solves
+the heat flow through a three-dimensional grid, adds the camera's blur and noise, and says which
+features could be noticed. It can also grade a trainee's report of what they saw.
+
+## A first picture
+
+Build the program, and run it on the kitchen wall in examples/:
 
     stet build
     tmp/main examples/kitchen.json -o tmp/kitchen
-    tmp/main examples/from-the-street.json -o tmp/street
 
-Each run prints the answers, and saves two files in the folder:
+It prints the answers:
 
-- **picture.svg**, for the trainee: the false-color picture, its temperature scale, and rulers in
-  millimeters from the picture's own bottom left corner, even when it's seen from outside.
-- **answers.svg**: the same picture with each feature traced and numbered, and a table of verdicts.
+    Answers: Kitchen wall on a January morning
+    Seen from inside. Air 21 °C inside, -5 °C outside. Camera noise 0.080 °C, blur 12 mm.
+    Layers from the inside: 13 mm drywall, 90 mm fiberglass, 12 mm plywood, 20 mm stucco.
 
-To judge a feature, the wall is solved again without it, and the largest change on the camera's side
-is compared with the camera's noise.
+    No.  Feature                What it is                Surface °C  Blurred °C  Verdict
+      1  Stud A                 wood stud in layer 2          -1.204      -1.060  noticeable
+      2  Stud B                 wood stud in layer 2          -1.207      -1.063  noticeable
+      3  Doubled stud C         wood stud in layer 2          -1.616      -1.567  noticeable
+      4  Stud D                 wood stud in layer 2          +2.182      +1.680  noticeable
+      5  Stud E                 wood stud in layer 2          -1.203      -1.049  noticeable
+      6  Cabinet blocking       wood stud in layer 2          -1.204      -1.062  noticeable
+      7  Slumped batt           no insulation in layer 2      -5.156      -5.156  noticeable
+      8  Old vent hole          no insulation in layer 2      -4.599      -4.544  noticeable
+      9  Hot feed to the sink   55 °C pipe, 40 mm deep        +6.860      +5.967  noticeable
+     10  Cold feed to the sink  11.5 °C pipe, 40 mm deep      +0.064      +0.056  lost in noise
+     11  Oven circuit           16 A cable, 25 mm deep        +4.539      +4.160  noticeable
+     12  Porch light circuit    0.5 A cable, 90 mm deep       -0.008      -0.008  lost in noise
 
-| Verdict | The change is |
-|-|-|
-| noticeable | more than the noise, even after the blur, and not hidden by `scale_c` |
-| lost in colors | more than the noise, even after the blur, but hidden by `scale_c` |
-| lost in blur | more than the noise on the wall, but not after the blur |
-| lost in noise | no more than the noise |
+    10 of 12 hidden features could be noticed.
 
-Only a wall with `scale_c` can lose a feature in colors. The blurred pictures with and without the
-feature are compared, free of noise, and a temperature beyond the scale counts as the end that it
-passes. The largest difference at any pixel, rounded to 0.001 °C, has to be more than the noise, and
-more than one shade, which is 1/256 of the scale's span. A tie is lost. The sheet's two temperatures
-don't depend on the scale.
+The two numbers are the most that a feature warms or cools the surface, before and after the camera's
+blur. The run also saves two pages in tmp/kitchen:
 
-Any verdict ends in **(close)** if the size of its Blurred number is from three quarters to five
-quarters of the noise, both included. For a lagged pipe, or a gap that's less than `cell_mm` wide or
-high, it's from half the noise to three times the noise. With a noise of 0, none does. Smaller cells
-could change such a verdict, so it's left out of a trainee's grades. The answer sheet tallies it as
-usual, and a line below the tally says how many there are.
+- **picture.svg** is for the trainee. It has the false-color picture, its temperature scale, and rulers
+  in millimeters from the picture's own bottom left corner, even when it's seen from outside.
+- **answers.svg** has the same picture with each feature traced and numbered, and a table of verdicts.
+  A rerun resets its permissions, so don't rely on them to hide it from trainees.
 
-It exits with 1 if the wall or the report is refused, 2 for a wrong command line or a file that can't
-be read, and 3 if the output can't be written, or if picture.svg is a link to one of the other pages.
-
-A rerun resets the permissions of answers.svg, so don't rely on them to hide it from trainees.
+The program exits with 1 if the wall or the report is refused, and with 2 for a wrong command line or a
+file that can't be read. It exits with 3 if the output can't be written, or if picture.svg is a link to
+one of the other pages.
 
 ## Describing a wall
+
+A wall is a JSON file like this one. For a wall that's seen from outside, see
+examples/from-the-street.json.
 
 ```json
 {
@@ -113,7 +120,33 @@ surface by 22 °C when it's bare, and by under 5 °C when it's lagged. Fiberglas
 as well as foam, so the difference is much smaller there. And where lagging cuts through a stud, the
 stud shows less, which by itself can make a faint pipe noticeable.
 
+## How verdicts are decided
+
+To judge a feature, the wall is solved again without it, and the largest change on the camera's side
+is compared with the camera's noise.
+
+| Verdict | The change is |
+|-|-|
+| noticeable | more than the noise, even after the blur, and not hidden by `scale_c` |
+| lost in colors | more than the noise, even after the blur, but hidden by `scale_c` |
+| lost in blur | more than the noise on the wall, but not after the blur |
+| lost in noise | no more than the noise |
+
+Only a wall with `scale_c` can lose a feature in colors. The blurred pictures with and without the
+feature are compared, free of noise, and a temperature beyond the scale counts as the end that it
+passes. The largest difference at any pixel, rounded to 0.001 °C, has to be more than the noise, and
+more than one shade, which is 1/256 of the scale's span. A tie is lost. The sheet's two temperatures
+don't depend on the scale.
+
+Any verdict ends in **(close)** if the size of its Blurred number is from three quarters to five
+quarters of the noise, both included. For a lagged pipe, or a gap that's less than `cell_mm` wide or
+high, it's from half the noise to three times the noise. With a noise of 0, none does. Smaller cells
+could change such a verdict, so it's left out of a trainee's grades. The answer sheet traces and
+tallies it as usual, and a line below the tally says how many there are.
+
 ## Grading a trainee
+
+To grade a report, name it with `--grade`:
 
     tmp/main examples/kitchen.json -o tmp/kitchen --grade examples/kitchen-report.json
 
@@ -185,74 +218,58 @@ be slow: the worst that was tried took a second for 300 of each, and 100 seconds
 
 ## What's proved, and what's tested
 
-The proofs hold for every wall and report, once they've been read. Reading them, the heat flow, the
-blur, and all wording and drawing are only tested. So it's proved that a verdict follows from the
-temperatures on the grid, and not that a real wall would give the same.
+The proofs hold for every wall and report, once they've been read. They show that a verdict follows
+from the temperatures on the grid, and not that a real wall would give the same. Nor do they say that
+a run finishes: a wall that passes its checks can still have too many cells, or a heat flow that
+doesn't settle. Every run checks that the flow has settled, and that each number in the description
+is in range.
 
-Proved:
+### Proved
 
-- **Places.** Each feature takes up just the space that was described, which is never empty. The
-  cells fill the wall, and each is wholly inside a feature or wholly outside it. src/layout.stet says
-  what a description means.
-- **Lagging.** It's `lagging_mm` thick on every side of the water, as far as the wall's edges, and
-  is part of its pipe in every rule here. Whatever the order of the features, there's water in just
-  the bare pipes' cells. Those conduct as copper, and a pipe's other cells as foam.
-- **The limit on cells.** No grid is made that has more cells than `--max-cells`. That one within the
-  limit is never refused is only tested.
-- **Refusals.** A wall passes its checks exactly when its names differ, its features fit, no pipe
-  meets a cable, and no two studs of one material, or gaps, make one rectangle in one layer. If the
-  names differ and the features fit, any clash is the reason given. A clash that's reported is real,
-  and names that pipe and that cable. No cell has both water and current. Two that are reported as
-  making one rectangle do make one, and the wall fails no other check. The reasons given for other
-  faults, which names count as the same, and which materials are insulation are only tested.
-- **The list of answers** has exactly one entry for each feature described, in order.
-- **Verdicts.** An answer's Surface number is the largest change on the camera's side, rounded, when
-  just that feature is taken out of the same grid. Its Blurred number is the largest after the blur.
-  A feature is noticeable exactly when both exceed the noise and no `scale_c` hides it, and lost in
-  colors exactly when both do and the scale hides it.
-- **Close verdicts.** A verdict is close exactly when its Blurred number is from three quarters to
-  five quarters of a noise above 0, or for a lagged pipe or a narrow gap, from half to three times it.
-  So if one of those two isn't marked, its Blurred number would be on the same side of the noise at a
-  third of its size, or at twice. That doesn't make it certain: smaller cells can change any verdict
-  that isn't marked.
-- **Grades.** Each feature and each finding gets one grade. Just the counted features are found or
-  missed. A feature is found only by a finding that fits it, no finding finds two, and no other
-  pairing finds more. A finding is a false alarm exactly when it fits no feature. A report with a
-  place off the picture is never graded. Adding up the score is only tested.
-- **The files.** The pages and the printed answers all use one set of results, and the same grades
-  are printed and drawn. A run only succeeds if it has saved and printed them. No file changes until
-  every page is drawn, and a file is only replaced or removed after a check that it's neither the
-  wall nor the report. The old grades and answers are removed, then the picture is saved, then its
-  answers, and then any grades. The files' folder and names, the exit codes, that no link puts answers
-  at picture.svg, and that this order holds up against crashes, failing disks and overlapping runs are
-  only tested.
+- Each feature takes up just the space that was described, as src/layout.stet defines it. Lagging is
+  equally thick on every side of the water, as far as the wall's edges.
+- A wall passes its checks exactly when its names differ, its features fit, no pipe meets a cable, and
+  no two gaps, or studs of one material, make one rectangle in one layer.
+- A clash or a rectangle that's reported is real, and has the two features' names. If the names differ
+  and the features fit, any clash is the reason given.
+- The cells fill the wall, and each is wholly inside or outside each feature. There are never more
+  than `--max-cells`.
+- Water is in just the bare pipes' cells, and never shares one with a cable. Those cells conduct as
+  copper, and lagging's as foam.
+- The list of answers has exactly one entry for each feature, in order.
+- An answer's two numbers are the largest changes on the camera's side, before and after the blur,
+  when just that feature is taken out of the same grid.
+- Each verdict and each close mark follows the rules above.
+- Each feature and each finding gets one grade, and just the counted features are found or missed.
+- A feature is found only by a finding that fits it, no finding finds two, and no other pairing finds
+  more. A finding is a false alarm exactly when it fits no feature.
+- A report with a place off the picture is never graded.
+- The pages and the printed text are made from one set of answers and grades. A run succeeds only if it
+  has saved and printed them.
+- No file changes until every page is drawn, and none is replaced or removed without a check that it's
+  neither the wall nor the report.
+- Old answers and grades are removed before the new picture is saved, and the new ones come after it.
 
-The proofs don't say that a run finishes. A wall that passes its checks can still have too many cells,
-or a heat flow that doesn't settle.
+### Only tested
 
-Only tested:
+- Reading a wall or a report is tested on examples. So are the exit codes, the messages, which names
+  count as the same, and which materials are insulation.
+- Generated walls check that a grid within `--max-cells` isn't refused.
+- The solver is compared with elimination. The heat flow is compared with sums of resistances, a
+  textbook pipe, ISO 6946's cavities, and the balance of energy in each cell.
+- A plain model checks how layers, studs, gaps and cables conduct, even where they overlap. It also
+  checks the water's temperature and the cables' heat. Other tests check that steel never lowers a
+  conductivity, and that each material's is in its usual range.
+- Tests check the blur, the noise and the color scale, that runs repeat, and that the seed changes no
+  verdict or grade. No proof says that the picture shows the wall that was judged.
+- With 1 mm cells, an answer's numbers are compared with deleting the feature from the description.
+- The choice among equally good pairings is compared with trying them all. Adding up the score is
+  tested on examples.
+- Tests read back the pages' words, colors, rulers, tracings and tags. They check that the trainee's
+  page names no feature or layer, and that `--grade` changes neither picture.svg nor answers.svg.
+- Saving is tested for the files' names, and against links, crashes, failing disks and overlapping runs.
+- test/browser.py checks that the picture is sharp and in its scale's colors on a screen. It tries only
+  Chromium, and is skipped where there's none.
 
-- The solver, against elimination. The heat flow, against sums of resistances, a textbook pipe, and
-  the balance of energy in the whole wall and in each cell.
-- That the cells of a layer, stud, gap or cable conduct as it does, and which one fills a cell where
-  they overlap. The water's temperature, and how much heat a cable makes. That each material's
-  conductivity is in the real one's usual range.
-- That a steel stud adds 1.05 W/m·K to what it stands in, and never makes a cell conduct less.
-- That a `lagging_mm` of 0 changes nothing that's printed or saved, and how lagging is worded.
-- That a cavity passes heat as ISO 6946 lists, and that a cable's heat comes out where it runs.
-- Both of an answer's numbers, against deleting the feature from the description, with 1 mm cells.
-  With larger ones that also changes the grid, and so the numbers.
-- That the trainee's page would look different without a feature that's noticeable on its scale,
-  that `scale_c` changes neither of an answer's numbers, and that the seed changes no verdict or mark.
-- The blur and the noise, turning `scale_c` into the picture's scale, that all of the pages show the
-  same picture, and that runs repeat. No proof says that the picture shows the wall that was judged.
-- Which pairs are chosen where there's a choice, against trying every pairing. That the seed changes
-  no grade, and that `--grade` changes nothing in picture.svg or answers.svg.
-- The rulers: that their labels are round, true and apart, and that they cover no pixel.
-- The graded page: each finding's place, number and symbol, and that its tag covers no number.
-- The drawings: the colors and their scale, each feature's tracing, number and row, that numbers
-  don't cover each other, that ASCII text fits, and that the trainee's page names no feature or layer.
-- That a browser shows the picture sharp and in its scale's colors, at several sizes. Only Chromium is
-  tried, by test/browser.py, which is skipped where there's none.
-
-Checked at run time: the range of each number in a description, and that the heat flow has settled.
+To check all of this, run `stet prove --thorough` and then `stet test --thorough --scripts`. A module's
+tests are beside it in src/, and those of the whole command are in src/command/.

@@ -239,13 +239,14 @@ is in range.
 - The list of answers has exactly one entry for each feature, in order.
 - An answer's two numbers are the largest changes on the camera's side, before and after the blur,
   when just that feature is taken out of the same grid.
-- Each verdict and each close mark follows the rules above.
+- Each verdict and each close mark follows from those changes and `scale_c`, by the rules above. The
+  blur itself, and turning `scale_c` into the picture's scale, are only tested.
 - Each feature and each finding gets one grade, and just the counted features are found or missed.
 - A feature is found only by a finding that fits it, no finding finds two, and no other pairing finds
   more. A finding is a false alarm exactly when it fits no feature.
 - A report with a place off the picture is never graded.
-- The pages and the printed text are made from one set of answers and grades. A run succeeds only if it
-  has saved and printed them.
+- The pages and the printed answers come from one set of results, and the same grades are printed and
+  drawn. A run succeeds only if it has saved and printed them.
 - No file changes until every page is drawn, and none is replaced or removed without a check that it's
   neither the wall nor the report.
 - Old answers and grades are removed before the new picture is saved, and the new ones come after it.
